@@ -1,0 +1,131 @@
+// Reads a phrase as the learner writes it, such as `ねつ\+は あり+ま\す+か`.
+//
+// Spaces separate words. A backslash follows a word's last high beat. A plus joins a particle or an
+// ending to its word.
+import unicode
+import ./latin
+import ./morae { Mora }
+import ./pitch { Drop, Pitch }
+
+pub data Beat {
+  kana: Text,
+  letters: Text,
+  pitch: Pitch,
+  begins_word: Bool,
+  // This isn't the same as a change of pitch, since a drop can follow a word's last beat.
+  precedes_drop: Bool,
+}
+
+pub type Phrase { pub readonly beats: List<Beat> } where beats.size > 0 and beats[0].begins_word
+
+pub type Problem =
+  | no_kana
+  | not_kana(Char)
+  | stray_small_kana(Char)
+  | unknown_sound(Mora)
+  | nothing_to_lengthen
+  | stray_drop
+  | two_drops
+  | stray_plus
+
+pub fn Problem.explain(self) -> Text {
+  match self {
+    :no_kana => "Write the phrase in kana."
+    :not_kana(char) => "{char} isn't kana. Write the phrase as it sounds, in hiragana or katakana."
+    :stray_small_kana(kana) => "A small {kana} must come right after the kana whose beat it shares."
+    :unknown_sound(mora) =>
+      "{mora.text()} isn't one beat. Try full-size kana, or ー for a long vowel."
+    :nothing_to_lengthen => "ー must come after the sound that it lengthens."
+    :stray_drop => "A drop goes right after a word's last high beat."
+    :two_drops => "A word drops only once. Keep its first drop, or put a space between two words."
+    :stray_plus => "A + needs kana on both sides."
+  }
+}
+
+// Dictionaries print a backslash or an arrow, and a Japanese keyboard has ¥ in place of the former.
+fn is_drop_mark(char: Char) -> Bool { char is '\\' | 'ꜜ' | '↓' | '¥' | '\'' | '’' }
+
+fn is_kana(char: Char) -> Bool { char is 'ぁ'..='ゔ' | 'ァ'..='ヴ' | 'ー' }
+
+fn ends_word(char: Char) -> Bool {
+  char.is_space() or char is '、' | '。' | ',' | '.' | '?' | '!'
+}
+
+pub fn Phrase.read(text: Str) -> Phrase {
+  var beats = List<Beat>()
+
+  // This turns half-width kana, full-width marks and detached voicing marks into the usual ones.
+  for word in unicode.split_where(unicode.nfkc(text), char => ends_word(char)) {
+    if not word.is_empty() { beats.append(read_word(word)) }
+  }
+
+  if beats.is_empty() { fail Problem.no_kana }
+  Phrase { beats }
+}
+
+// A word, as far as it has been read.
+type Word { morae: List<Mora> = [], drop: Drop? = none, particles: Set<Size> = Set() }
+
+fn read_word(text: Str) -> List<Beat> {
+  var word = Word {}
+  for index, part in text.split('+').list() {
+    if part.is_empty() { fail Problem.stray_plus }
+    start = word.morae.size
+    word.add_part(part)
+    if index > 0 and word.morae.size == start + 1 { word.particles.add(start) }
+  }
+
+  word.beats()
+}
+
+fn Word.add_part(edit self, part: Str) {
+  var rest = part
+  while not rest.is_empty() {
+    (kana, after_kana) = unicode.split_prefix_where(rest, char => is_kana(char))
+    @add_kana(kana)
+    (char, size) = after_kana.decode_char(0) else return
+    if not is_drop_mark(char) { fail Problem.not_kana(char) }
+    if kana.is_empty() { fail Problem.stray_drop }
+    @mark_drop(@morae.size)
+    rest = after_kana[size..]
+  }
+}
+
+// Each run of kana is divided by itself, so that a mark can't split a beat.
+fn Word.add_kana(edit self, kana: Str) {
+  divided = morae.divide(kana.char_list()) catch stray { fail Problem.stray_small_kana(stray.kana) }
+  @morae.append(divided)
+}
+
+fn Word.mark_drop(edit self, drop: Drop) {
+  if @drop is not none { fail Problem.two_drops }
+  @drop = drop
+}
+
+fn Word.beats(self) -> List<Beat> {
+  claim if succeeds { result.size == @morae.size }
+  claim if succeeds {
+    result.map(beat => beat.pitch) == pitch.contour(@morae.size, @drop)
+  }
+
+  // Chunks begin only at beats that have this flag.
+  claim if succeeds {
+    every i in 0..result.size { result[i].begins_word == (i == 0) }
+  }
+
+  pitches = pitch.contour(@morae.size, @drop)
+  letters = latin.spell(@morae, at => @particles.has(at)) catch e {
+    fail match e {
+      :unknown_sound(mora) => Problem.unknown_sound(mora)
+      :nothing_to_lengthen => Problem.nothing_to_lengthen
+    }
+  }
+
+  List.filled_by(@morae.size, at => Beat {
+    kana: @morae[at].text(),
+    letters: letters[at],
+    pitch: pitches[at],
+    begins_word: at == 0,
+    precedes_drop: @drop == some(at + 1),
+  })
+}

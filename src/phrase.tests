@@ -1,0 +1,86 @@
+// Writes high beats in capitals, with a dot between beats and a space between words.
+fn spoken(text: Str) -> Text {
+  var out = ""
+  for beat in Phrase.read(text).beats {
+    if not out.is_empty() {
+      out.add(if beat.begins_word { " " } else { "." })
+    }
+
+    out.add(if beat.pitch is :high { beat.letters.upper_ascii() } else { beat.letters })
+  }
+
+  out
+}
+
+test "each word has its own rise and fall" {
+  expect spoken(`おなかが いた\いですか`) == "o.NA.KA.GA i.TA.i.de.su.ka"
+  expect spoken(`ど\こが ナースコ\ール`) == "DO.ko.ga na.A.SU.KO.o.ru"
+  expect spoken(`きょ\う`) == "KYO.u"
+}
+
+test "a drop after a word's last beat is heard on its particle" {
+  expect spoken(`ねつ\+が`) == "ne.TSU.ga"
+  expect Phrase.read(`ねつ\`).beats.map(beat => beat.precedes_drop) == [false, true]
+}
+
+test "は and へ are particles only when they're joined on alone" {
+  expect spoken(`は\は+は`) == "HA.ha.wa"
+  expect spoken(`は\ へや\+へ`) == "HA he.YA.e"
+  expect spoken(`お+はな`) == "o.HA.NA"
+  expect spoken(`ここ+に\+は`) == "ko.KO.NI.wa"
+}
+
+test "any dictionary's drop mark will do" {
+  expect spoken("いた{each(`\`, "\u{ff3c}", "ꜜ", "↓", "¥", "￥", "'", "’")}い") == "i.TA.i"
+}
+
+test "what a Japanese keyboard or a paste sends is understood" {
+  expect spoken("ねつ\u{ff3c}＋は　あります") == "ne.TSU.wa a.RI.MA.SU"
+  expect spoken(`ｶﾞ\ｰｾﾞ`) == "GA.a.ze"
+  expect spoken("か\u{3099}ん") == "ga.N"
+}
+
+test "punctuation ends a word, and takes no beat" {
+  expect spoken(`は\い、ど\うぞ。 え？`) == "HA.i DO.u.zo e"
+}
+
+test "a phrase that can't be spoken as it's written is refused" {
+  expect Phrase.read(each("", " ", "。")) fails :no_kana
+  expect Phrase.read("お熱") fails :not_kana('熱')
+  expect Phrase.read("netsu") fails :not_kana('n')
+  expect Phrase.read(each(`き\ょう`, "き ょう", "き+ょう")) fails :stray_small_kana('ょ')
+  expect Phrase.read("ねぇ") fails :unknown_sound(_)
+  expect Phrase.read("あ ー") fails :nothing_to_lengthen
+  expect Phrase.read(each(`\あ`, `あ \`, `あ\\`, `あ+\が`)) fails :stray_drop
+  expect Phrase.read(`いた\い+で\す`) fails :two_drops
+  expect Phrase.read(each("+は", "ねつ+", "ねつ++は", "ねつ +は")) fails :stray_plus
+}
+
+test "any text is either read or refused" (text: Text, picks: List<u8>) {
+  symbols = `あはへきょっーんャ\+ 。a`.char_list()
+  for input in [text, picks.map(pick => "{symbols[pick % symbols.size]}").join("")] {
+    _ = Phrase.read(input) catch problem { expect not problem.explain().is_empty() }
+  }
+}
+
+// A word is generated as beats, written out with its mark, and has to come back the same.
+test "the beats, words and drops that were written are the ones that are read" (
+  words: List<(List<u8>, u8)>,
+) {
+  sounds = ["き", "きょ", "シャ", "っ", "ん", "ティ", "あ"]
+  var text = "", expected = List<(Text, Bool, Bool)>()
+  for (picks, drop) in words {
+    for at, pick in picks {
+      sound = sounds[pick % sounds.size]
+      is_marked = at + 1 == drop % (picks.size + 1)
+      text.add(if is_marked { "{sound}\u{ff3c}" } else { sound })
+      expected.push((sound, at == 0, is_marked))
+    }
+
+    text.add(" ")
+  }
+
+  if expected.is_empty() { return }
+  beats = Phrase.read(text).beats
+  expect beats.map(beat => (beat.kana, beat.begins_word, beat.precedes_drop)) == expected
+}
