@@ -1,7 +1,7 @@
 // Reads a phrase as the learner writes it, such as `ねつ\+は あり+ま\す+か`.
 //
-// Spaces separate words. A backslash follows a word's last high beat. A plus joins a particle or an
-// ending to its word.
+// Spaces separate words. A backslash follows a word's last high beat, or else the dictionary's
+// number follows the word, as in `ねつ2`. A plus joins a particle or an ending to its word.
 import unicode
 import ./latin
 import ./morae { Mora }
@@ -26,6 +26,7 @@ pub type Problem =
   | nothing_to_lengthen
   | stray_drop
   | two_drops
+  | number_too_large
   | stray_plus
 
 pub fn Problem.explain(self) -> Text {
@@ -38,6 +39,7 @@ pub fn Problem.explain(self) -> Text {
     :nothing_to_lengthen => "ー must come after the sound that it lengthens."
     :stray_drop => "A drop goes right after a word's last high beat."
     :two_drops => "A word drops only once. Keep its first drop, or put a space between two words."
+    :number_too_large => "A drop's number can't be more than its word's beats."
     :stray_plus => "A + needs kana on both sides."
   }
 }
@@ -79,16 +81,39 @@ fn read_word(text: Str) -> List<Beat> {
 }
 
 fn Word.add_part(edit self, part: Str) {
+  start = @morae.size
   var rest = part
   while not rest.is_empty() {
     (kana, after_kana) = unicode.split_prefix_where(rest, char => is_kana(char))
     @add_kana(kana)
-    (char, size) = after_kana.decode_char(0) else return
-    if not is_drop_mark(char) { fail Problem.not_kana(char) }
+    if after_kana.is_empty() { return }
+
+    (mark, after_mark) = read_mark(after_kana)
     if kana.is_empty() { fail Problem.stray_drop }
-    @mark_drop(@morae.size)
-    rest = after_kana[size..]
+    match mark {
+      :here => @mark_drop(@morae.size)
+      :numbered(0) => {}
+      :numbered(number) if number <= @morae.size - start => @mark_drop(start + number)
+      :numbered(_) => fail Problem.number_too_large
+    }
+
+    rest = after_mark
   }
+}
+
+type Mark = here | numbered(Size)
+
+// Returns the mark that the text begins with, and what follows it. A number may be in brackets.
+fn read_mark(text: Str) -> (Mark, Str) {
+  (char, size) = text.decode_char(0) else panic("the text isn't empty")
+  if is_drop_mark(char) { return (:here, text[size..]) }
+
+  (opening, closing) = if char == '[' { ("[", "]") } else { ("", "") }
+  (digits, after_digits) = unicode.split_prefix_where(text[opening.size..], c => c.is_digit())
+  if digits.is_empty() { fail Problem.not_kana(char) }
+  rest = after_digits.strip_prefix(closing) else fail Problem.not_kana(char)
+  number = digits.to_int() else fail Problem.number_too_large
+  (:numbered(Size.of(number) else fail Problem.number_too_large), rest)
 }
 
 // Each run of kana is divided by itself, so that a mark can't split a beat.

@@ -34,6 +34,25 @@ test "any dictionary's drop mark will do" {
   expect spoken("いた{each(`\`, "\u{ff3c}", "ꜜ", "↓", "¥", "￥", "'", "’")}い") == "i.TA.i"
 }
 
+test "a dictionary's number counts beats, and not kana" {
+  expect spoken(each("ねつ2+が", "ねつ[2]+が", "ねつ②+が", "ねつ２が")) == "ne.TSU.ga"
+  expect spoken("きょう1") == "KYO.u"
+  expect spoken("しょくどう2") == "sho.KU.do.u"
+  expect spoken("ちゅうしゃ0+が") == "chu.U.SHA.GA"
+}
+
+test "a number counts from the start of the part that it follows" {
+  expect spoken("くすり⓪+です1") == "ku.SU.RI.DE.su"
+  expect Phrase.read("くすり+です3") fails :number_too_large
+}
+
+test "a number that doesn't fit its word is refused" {
+  expect Phrase.read(each("きょう3", "あ99999999999999999999")) fails :number_too_large
+  expect Phrase.read(each("3かい", "あ 1", `あ\1`)) fails :stray_drop
+  expect Phrase.read(`ね\つ2`) fails :two_drops
+  expect Phrase.read(each("ねつ[2", "ねつ[]")) fails :not_kana('[')
+}
+
 test "what a Japanese keyboard or a paste sends is understood" {
   expect spoken("ねつ\u{ff3c}＋は　あります") == "ne.TSU.wa a.RI.MA.SU"
   expect spoken(`ｶﾞ\ｰｾﾞ`) == "GA.a.ze"
@@ -57,7 +76,7 @@ test "a phrase that can't be spoken as it's written is refused" {
 }
 
 test "any text is either read or refused" (text: Text, picks: List<u8>) {
-  symbols = `あはへきょっーんャ\+ 。a`.char_list()
+  symbols = `あはへきょっーんャ\+ 。a012[]`.char_list()
   for input in [text, picks.map(pick => "{symbols[pick % symbols.size]}").join("")] {
     _ = Phrase.read(input) catch problem { expect not problem.explain().is_empty() }
   }
