@@ -6,10 +6,15 @@ import ./tempo { Pace, Tempo }
 
 pub const count_in = 3
 pub const passes_to_build = 2
+pub const passes_to_loop = 3
 
 pub type Step =
   // Everything from the newest chunk to the end of the phrase.
   | building(passes_done: Size)
+  // The chunk that was stumbled on, alone.
+  | looping(chunk: Size, passes_done: Size)
+  // That chunk with the ones on either side, if they've been added.
+  | rejoining(chunk: Size)
   | finished
 
 pub type Marker = counting(beats_left: Size) | on_beat(Size)
@@ -21,14 +26,27 @@ pub type Drill {
   pub readonly step: Step = :building(0),
   pub readonly marker: Marker = :counting(count_in),
   pub readonly tempo: Tempo,
+  // The chunk under the marker. It stays through a count-in, since a stumble at the end of a pass
+  // is marked a moment later.
+  pub readonly spoken: Size,
 }
-  claim chunks.are_in_a_row(@chunks) and @newest < @chunks.size
+  claim chunks.are_in_a_row(@chunks) and @newest <= @spoken < @chunks.size
+  claim if @step is :looping(chunk, _) { chunk == @spoken }
+  claim if @step is :rejoining(chunk) { @newest <= chunk < @chunks.size }
 
   // The marker stays inside the pass.
-  claim if @marker is :on_beat(beat) { pass_of(@chunks, @newest).has(beat) }
+  claim if @marker is :on_beat(beat) {
+    (first, last) = chunks_in_pass(@step, @newest, @chunks.size)
+    first <= @spoken <= last and @chunks[@spoken].has(beat)
+  }
 
-fn pass_of(spans: [Span], newest: Size) -> Span {
-  Span { start: spans[newest].start, end: spans[spans.size - 1].end }
+// Returns the first and last chunks of a pass.
+fn chunks_in_pass(step: Step, newest: Size, count: Size) -> (Int, Int) {
+  match step {
+    :building(_) | :finished => (newest, count - 1)
+    :looping(chunk, _) => (chunk, chunk)
+    :rejoining(chunk) => (max(chunk - 1, newest), min(chunk + 1, count - 1))
+  }
 }
 
 pub fn Drill.new(phrase: Phrase, tempo: Tempo) -> Drill {
@@ -36,13 +54,35 @@ pub fn Drill.new(phrase: Phrase, tempo: Tempo) -> Drill {
   claim result.chunks == chunks.split(phrase.beats) and result.newest == result.chunks.size - 1
 
   spans = chunks.split(phrase.beats)
-  Drill { chunks: spans, newest: spans.size - 1, tempo }
+  Drill { chunks: spans, newest: spans.size - 1, tempo, spoken: spans.size - 1 }
 }
 
 // The beats that this pass goes through.
-pub fn Drill.pass(self) -> Span { pass_of(@chunks, @newest) }
+pub fn Drill.pass(self) -> Span {
+  // Whatever the step, a pass begins where a chunk does.
+  claim any chunk in @chunks { result.start == chunk.start }
 
-pub fn Drill.pace(self) -> Pace { :full }
+  claim if @step is :building(_) {
+    result.start == @chunks[@newest].start and result.end == @chunks[@chunks.size - 1].end
+  }
+
+  claim if @step is :looping(chunk, _) { result == @chunks[chunk] }
+  claim if @step is :rejoining(chunk) {
+    result.start == @chunks[if chunk > @newest { chunk - 1 } else { chunk }].start
+      and result.end == @chunks[if chunk + 1 < @chunks.size { chunk + 1 } else { chunk }].end
+  }
+
+  (first, last) = chunks_in_pass(@step, @newest, @chunks.size)
+  Span { start: @chunks[first].start, end: @chunks[last].end }
+}
+
+pub fn Drill.pace(self) -> Pace {
+  match @step {
+    :building(_) | :finished => :full
+    :looping(_, _) => :slow
+    :rejoining(_) => :easy
+  }
+}
 
 pub fn Drill.beat_ms(self) -> Int { tempo.beat_ms(@tempo, @pace()) }
 
@@ -65,43 +105,93 @@ pub fn Drill.tick(edit self) {
   claim (@step is :finished) == (before.step is :finished or (ends_stage and before.newest == 0))
   claim @chunks == before.chunks
 
+  // A stumble loops three times and rejoins once, and then the stage that it broke starts over.
+  claim if before.step is :looping(chunk, done) and ends_pass {
+    if done < 2 {
+      @step is :looping(c, n) and c == chunk and n == done + 1
+    } else {
+      @step == :rejoining(chunk)
+    }
+  }
+
+  claim if before.step is :rejoining(_) and ends_pass { @step == :building(0) }
+  claim if not ends_pass { @step == before.step }
+
+  (first, last) = chunks_in_pass(@step, @newest, @chunks.size)
   match @marker {
     :counting(_) if @step is :finished => {}
     :counting(left) if left > 1 => @marker = :counting(left - 1)
-    :counting(_) => @marker = :on_beat(@pass().start)
-    :on_beat(beat) if beat + 1 < @pass().end => @marker = :on_beat(beat + 1)
+    :counting(_) => @enter_chunk(first)
+    :on_beat(beat) if beat + 1 < @chunks[@spoken].end => @marker = :on_beat(beat + 1)
+    :on_beat(_) if @spoken < last => @enter_chunk(@spoken + 1)
     :on_beat(_) => @end_pass()
   }
 }
 
+fn Drill.enter_chunk(edit self, chunk: Size) {
+  require chunk >= chunks_in_pass(@step, @newest, @chunks.size).0
+  require chunk <= chunks_in_pass(@step, @newest, @chunks.size).1
+
+  @spoken = chunk
+  @marker = :on_beat(@chunks[chunk].start)
+}
+
 fn Drill.end_pass(edit self) {
+  @restart_pass()
   match @step {
-    :building(done) if done + 1 < passes_to_build => @begin(:building(done + 1))
-    :building(_) if @newest > 0 => @add_chunk()
-    :building(_) | :finished => @begin(:finished)
+    :building(done) if done + 1 < passes_to_build => @step = :building(done + 1)
+    :building(_) if @newest > 0 => @build_from(@newest - 1)
+    :building(_) | :finished => @step = :finished
+    :looping(chunk, done) if done + 1 < passes_to_loop => @step = :looping(chunk, done + 1)
+    :looping(chunk, _) => @step = :rejoining(chunk)
+    :rejoining(_) => @step = :building(0)
   }
 }
 
-fn Drill.begin(edit self, step: Step) {
-  @marker = :counting(count_in)
-  @step = step
+pub fn Drill.restart_pass(edit self) { @marker = :counting(count_in) }
+
+pub fn Drill.mark_stumble(edit self) {
+  // The chunk under the marker loops slowly, and what has been built so far is kept.
+  claim @step == :looping(old @spoken, 0) and @marker is :counting(_) and @pace() is :slow
+  claim if old @marker is :on_beat(beat) { @pass().has(beat) }
+  claim @newest == old @newest and @chunks == old @chunks
+
+  @loop_on(@spoken)
 }
 
-pub fn Drill.restart_pass(edit self) { @begin(@step) }
-
-pub fn Drill.add_chunk(edit self) {
-  if @newest > 0 { @build_from(@newest - 1) }
+// Adds a chunk. During a loop it moves the loop instead, for a stumble that was marked too late.
+pub fn Drill.step_earlier(edit self) {
+  if @step is :looping(chunk, _) {
+    if chunk > @newest { @loop_on(chunk - 1) }
+  } else if @newest > 0 {
+    @build_from(@newest - 1)
+  }
 }
 
-pub fn Drill.remove_chunk(edit self) {
-  if @newest + 1 < @chunks.size { @build_from(@newest + 1) }
+// Takes a chunk away, or moves a loop the other way.
+pub fn Drill.step_later(edit self) {
+  if @step is :looping(chunk, _) {
+    if chunk + 1 < @chunks.size { @loop_on(chunk + 1) }
+  } else if @newest + 1 < @chunks.size {
+    @build_from(@newest + 1)
+  }
+}
+
+fn Drill.loop_on(edit self, chunk: Size) {
+  require @newest <= chunk < @chunks.size
+
+  @restart_pass()
+  @step = :looping(chunk, 0)
+  @spoken = chunk
 }
 
 fn Drill.build_from(edit self, chunk: Size) {
   require chunk < @chunks.size
 
-  @begin(:building(0))
+  @restart_pass()
+  @step = :building(0)
   @newest = chunk
+  @spoken = max(@spoken, chunk)
 }
 
 // Changes the tempo by `change`, unless that would take it out of range.

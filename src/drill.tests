@@ -58,9 +58,9 @@ test "a pass is counted in" {
 
 test "chunks can be added and removed by hand, as far as the phrase's ends" {
   var drill = drill_of(three_chunks)
-  for _ in 0..5 { drill.add_chunk() }
+  for _ in 0..5 { drill.step_earlier() }
   expect drill.play_pass() == "0-12 at 500"
-  for _ in 0..5 { drill.remove_chunk() }
+  for _ in 0..5 { drill.step_later() }
   expect drill.play_to_end()[..3] == ["9-12 at 500", "9-12 at 500", "4-12 at 500"]
 }
 
@@ -71,4 +71,87 @@ test "a new tempo starts the pass again, and one that's out of range changes not
   expect drill.marker == :on_beat(11) and drill.tempo == 120
   drill.change_tempo(-60)
   expect drill.play_pass() == "9-12 at 1000"
+}
+
+// All three chunks have been added, and the marker is on `beat`.
+fn whole_phrase_at(beat: Size) -> Drill {
+  var drill = drill_of(three_chunks)
+  while drill.newest > 0 { drill.tick() }
+  drill.tick_until(beat)
+  drill
+}
+
+test "a stumble loops slowly, rejoins both neighbors, and then the phrase is said twice more" {
+  var drill = whole_phrase_at(each(4, 8))
+  drill.mark_stumble()
+  expect drill.play_to_end()
+    == ["4-8 at 833", "4-8 at 833", "4-8 at 833", "0-12 at 625", "0-12 at 500", "0-12 at 500"]
+}
+
+test "a chunk at either end has one neighbor" {
+  (beat, rejoined) = each((0, "0-8 at 625"), (12, "4-12 at 625"))
+  var drill = whole_phrase_at(beat)
+  drill.mark_stumble()
+  expect drill.play_to_end()[3] == rejoined
+}
+
+test "rejoining doesn't bring in a chunk that hasn't been added" {
+  var drill = drill_of(three_chunks)
+  drill.tick_until(4)
+  drill.mark_stumble()
+  expect drill.play_to_end()[2..6] == ["4-8 at 833", "4-12 at 625", "4-12 at 500", "4-12 at 500"]
+}
+
+test "a stumble that's marked just after a pass is for the chunk that was last said" {
+  var drill = drill_of(three_chunks)
+  for _ in 0..each(0, 1, 2, 6) { _ = drill.play_pass() }
+  drill.mark_stumble()
+  expect drill.play_pass() == "9-12 at 833"
+}
+
+test "a second stumble starts the loop over" {
+  var drill = whole_phrase_at(5)
+  drill.mark_stumble()
+  _ = drill.play_pass()
+  drill.mark_stumble()
+  expect drill.play_to_end().count(pass => pass == "4-8 at 833") == 3
+}
+
+test "a loop can be moved to the chunk that was meant" {
+  var drill = whole_phrase_at(9)
+  drill.mark_stumble()
+  drill.step_earlier()
+  expect drill.play_pass() == "4-8 at 833"
+  for _ in 0..3 { drill.step_earlier() }
+  expect drill.play_pass() == "0-3 at 833"
+  for _ in 0..3 { drill.step_later() }
+  expect drill.play_pass() == "9-12 at 833"
+}
+
+type Action = ticks(u8) | stumble | earlier | later | faster | slower
+
+test "whatever is pressed, no pass begins inside a word, and the whole phrase comes last" (
+  word_sizes: List<u8>,
+  actions: List<Action>,
+) {
+  words = word_sizes.first_items(8).map(size => "か".repeat(1 + size % 9))
+  phrase = Phrase.read(words.join(" ") + " きょう")
+  var drill = Drill.new(phrase, 120)
+  for action in actions {
+    match action {
+      :ticks(count) => for _ in 0..count % 32 { drill.tick() }
+      :stumble => drill.mark_stumble()
+      :earlier => drill.step_earlier()
+      :later => drill.step_later()
+      :faster => drill.change_tempo(20)
+      :slower => drill.change_tempo(-20)
+    }
+
+    expect phrase.beats[drill.pass().start].begins_word
+  }
+
+  drill.restart_pass()
+  if drill.play_to_end().last() is some(last) {
+    expect last == "0-{phrase.beats.size - 1} at {60_000 / drill.tempo}"
+  }
 }
