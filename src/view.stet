@@ -11,7 +11,16 @@ const warning = Style { color: :red }
 
 // This runs again after every key or timer, so change the state only inside a handler, such as
 // `if ui.is_pressed(…)` or `if ui.every(…)`.
-pub fn show(edit state: App) { ui.column(padding: (1, 0), () => phrase_list(edit state)) }
+pub fn show(edit state: App) {
+  ui.column(padding: (1, 0), () => {
+    match edit state.screen {
+      :listing => phrase_list(edit state)
+      :practicing(practice) => if practice.show() is some(exit) { state.end_practice(exit) }
+    }
+
+    ui.key_help()
+  })
+}
 
 fn phrase_list(edit state: App) {
   ui.panel("Phrases", height: :fill, padding: (1, 0), () => {
@@ -24,8 +33,8 @@ fn phrase_list(edit state: App) {
   })
 
   if state.selected_entry() is some(entry) { preview(entry.text, :fixed(staff.line_height + 1)) }
+  if ui.is_pressed(:enter, help: "practice") { state.start_practice() }
   if ui.is_pressed(:char('q'), help: "quit") { ui.quit() }
-  ui.key_help()
 }
 
 // Draws a line of the book, or says what's wrong with it.

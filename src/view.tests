@@ -4,7 +4,11 @@ import system { FakeDisk }
 
 with Fs, Disk, FileInfo, FileControl = FakeDisk.new()
 
+const up = "\x1b[A"
 const down = "\x1b[B"
+const right = "\x1b[C"
+const left = "\x1b[D"
+const escape = "\x1b"
 
 const ward = """
   # On the ward
@@ -47,4 +51,87 @@ test "a line with a mistake says what's wrong" {
 test "an empty book says so" {
   var learner = Learner.new("")
   expect learner.screen().contains("no phrases yet")
+}
+
+// Lets time pass until the view's next timer, and returns how long that was.
+fn Learner.wait_a_beat(edit self) -> Duration {
+  wait = @session.next_timeout() else panic("the marker has stopped")
+  @session.advance(wait)
+  _ = @screen()
+  wait
+}
+
+// The letters beneath the marker, on a phrase of one line. It's none during a count-in.
+fn Learner.marked_letters(edit self) -> Text? {
+  rows = @screen().lines().map(line => line.char_list())
+  column = try rows.filter_map(row => row.find('●')).first()
+  brackets = try rows.find_where(row => row.has('└'))
+  rows[brackets - 1][column - 1..].first_items(4).map(char => "{char}").join("").trim()
+}
+
+// Watches one pass, and returns each beat's letters and the milliseconds that it was marked for.
+fn Learner.watch_pass(edit self) -> Text {
+  while @marked_letters() is none { _ = @wait_a_beat() }
+  var seen = List<Text>()
+  while @marked_letters() is some(letters) { seen.push("{letters}:{@wait_a_beat().ms()}") }
+  seen.join(" ")
+}
+
+test "the marker builds the phrase from its end, in equal beats" {
+  var learner = Learner.new("きょう1+は ずっと ベッド1+で")
+  expect learner.press("\r").contains("Say the last 1 of 2 chunks (1/2)")
+  for _ in 0..2 { expect learner.watch_pass() == "be:375 d:375 do:375 de:375" }
+  expect learner.screen().contains("Say the whole phrase (1/2)")
+  for _ in 0..2 {
+    expect learner.watch_pass().starts_with("kyo:375 u:375 wa:375 zu:375 t:375 to:375 be:375")
+  }
+
+  expect learner.screen().contains("よくできました") and learner.session.next_timeout() is none
+}
+
+test "a stumble slows every beat of its chunk alike, and then it rejoins" {
+  var learner = Learner.new("チューブ1+を ください3")
+  _ = learner.press("\r" + left)
+  while learner.marked_letters() != some("bu") { _ = learner.wait_a_beat() }
+  learner.session.advance(100ms)
+  expect learner.press(each(" ", "\u{3000}")).contains("Just this chunk, at 60% speed (1/3)")
+  for _ in 0..3 { expect learner.watch_pass() == "chu:625 u:625 bu:625 o:625" }
+  expect learner.watch_pass() == "chu:468 u:468 bu:468 o:468 ku:468 da:468 sa:468 i:468"
+  expect learner.watch_pass() == "chu:375 u:375 bu:375 o:375 ku:375 da:375 sa:375 i:375"
+}
+
+test "a key that starts a count-in gives its first beat in full" {
+  var learner = Learner.new(ward)
+  _ = learner.press("\r")
+  learner.session.advance(300ms)
+  _ = learner.press(left)
+  expect learner.wait_a_beat() == 375ms
+  expect learner.press(right).contains("Say the last 1 of 2 chunks")
+}
+
+test "a pause holds the marker, and the pass is counted in again" {
+  var learner = Learner.new("はい1")
+  _ = learner.press("\r")
+  while learner.marked_letters() != some("i") { _ = learner.wait_a_beat() }
+  expect learner.press("\r").contains("Paused")
+  learner.session.advance(1h)
+  expect learner.marked_letters() == "i"
+  _ = learner.press("\r")
+  expect learner.watch_pass() == "ha:375 i:375"
+}
+
+test "the tempo carries over to the next phrase, and the last phrase leads back to the list" {
+  var learner = Learner.new("はい1\nえ")
+  expect learner.press("\r" + up + up + up + down).contains("200 beats a minute")
+  for _ in 0..2 { expect learner.watch_pass() == "ha:300 i:300" }
+  _ = learner.press("\r")
+  for _ in 0..2 { expect learner.watch_pass() == "e:300" }
+  expect learner.press("\r").contains("Phrases")
+}
+
+test "Esc goes back to the list, and a line with a mistake can't be practiced" {
+  var learner = Learner.new(ward)
+  expect not learner.press("\r").contains("Phrases")
+  expect learner.press(escape).contains("Phrases")
+  expect learner.press(down + "\r").contains("熱 isn't kana")
 }

@@ -1,0 +1,109 @@
+// The practice screen: the moving marker, and what the learner should do next.
+import extra/term_ui as ui
+import extra/tui { Color, Style }
+import ./drill { Drill }
+import ./phrase { Phrase }
+import ./staff { Cue }
+import ./tempo { Tempo }
+
+pub type Practice {
+  phrase: Phrase,
+  meaning: Text,
+  pub readonly drill: Drill,
+  is_paused: Bool = false,
+  // How many times a key has started a count-in. The beat's timer starts afresh with each.
+  restarts: Int = 0,
+}
+
+pub fn Practice.new(take phrase: Phrase, meaning: Str, speed: Tempo) -> Practice {
+  Practice { drill: Drill.new(phrase, speed), phrase, meaning }
+}
+
+pub type Exit = to_list | to_next_phrase
+
+pub fn Practice.show(edit self) -> Exit? {
+  ui.row(gap: 2, () => {
+    ui.label(@meaning, style: Style { bold: true }, width: :fill)
+    ui.label("{@drill.tempo} beats a minute", style: Style { dim: true })
+  })
+
+  ui.separator()
+  ui.label(@instruction(), style: Style { color: @color(), bold: true })
+  ui.label("")
+  cue = Cue {
+    pass: @drill.pass(),
+    marker: if @is_finished() { none } else { @drill.marker },
+    color: @color(),
+  }
+
+  ui.canvas((edit frame) => staff.draw(edit frame, @phrase.beats, @drill.chunks, cue))
+
+  @keep_time()
+  @handle_keys()
+}
+
+fn Practice.is_finished(self) -> Bool { @drill.step is :finished }
+
+// A new name makes a new timer, so the first beat at a new speed gets its full length.
+fn Practice.keep_time(edit self) {
+  if @is_paused or @is_finished() { return }
+  length = @drill.beat_ms()
+  if ui.every("beat {length} {@restarts}", Duration.from_ms(length)) { @drill.tick() }
+}
+
+// Practice needs no letter keys, so it works while a Japanese input method is switched on.
+fn Practice.handle_keys(edit self) -> Exit? {
+  before = (@drill.marker, @drill.step, @drill.newest)
+  if ui.is_pressed(:char(' '), help: "stumble") or ui.is_pressed(:char('\u{3000}')) {
+    @drill.mark_stumble()
+    @is_paused = false
+  }
+
+  if @is_finished() {
+    if ui.is_pressed(:enter, help: "next") { return :to_next_phrase }
+  } else if ui.is_pressed(:enter, help: if @is_paused { "go on" } else { "pause" }) {
+    @is_paused = not @is_paused
+    if not @is_paused { @drill.restart_pass() }
+  }
+
+  is_looping = @drill.step is :looping(_, _)
+  if ui.is_pressed(:left, help: if is_looping { "earlier" } else { "longer" }) {
+    @drill.step_earlier()
+  }
+
+  if ui.is_pressed(:right, help: if is_looping { "later" } else { "shorter" }) {
+    @drill.step_later()
+  }
+
+  if ui.is_pressed(:up, help: "faster") { @drill.change_tempo(tempo.tempo_step) }
+  if ui.is_pressed(:down, help: "slower") { @drill.change_tempo(-tempo.tempo_step) }
+  if (@drill.marker, @drill.step, @drill.newest) != before { @restarts += 1 }
+
+  if ui.is_pressed(:escape, help: "back") { :to_list } else { none }
+}
+
+fn Practice.color(self) -> Color {
+  match @drill.step {
+    :building(_) => :cyan
+    :looping(_, _) => :yellow
+    :rejoining(_) => :magenta
+    :finished => :green
+  }
+}
+
+fn Practice.instruction(self) -> Text {
+  total = @drill.chunks.size
+  built = total - @drill.newest
+  speed = "at {@drill.pace().percent}% speed"
+  goal: Text = match @drill.step {
+    :building(done) if built == total => "Say the whole phrase{round(done, drill.passes_to_build)}"
+    :building(done) => "Say the last {built} of {total} chunks{round(done, drill.passes_to_build)}"
+    :looping(_, done) => "Just this chunk, {speed}{round(done, drill.passes_to_loop)}"
+    :rejoining(_) => "Now join it up again, {speed}"
+    :finished => "That's the whole phrase. よくできました!"
+  }
+
+  if @is_paused { "Paused. {goal}" } else { goal }
+}
+
+fn round(done: Size, passes: Size) -> Text { " ({done + 1}/{passes})" }
