@@ -35,3 +35,72 @@ pub fn load(path: Path) -> List<Entry> {
   contents = io.read_text(path) catch io.Error { reason: :missing, .. } { "" }
   entries_of(lines_of(contents))
 }
+
+pub type Change = add(Text) | replace(Entry, Text) | remove(Entry)
+
+// Another program may have changed the file since it was read, so an entry is known by its text.
+// Its position only chooses between lines that are alike.
+fn locate(lines: [Text], entry: Entry) -> Size? {
+  claim match result {
+    some(at) => at < lines.size and lines[at] == entry.text
+    none => not lines.has(entry.text)
+  }
+
+  if entry.line_index < lines.size and lines[entry.line_index] == entry.text {
+    return entry.line_index
+  }
+
+  lines.find(entry.text)
+}
+
+// Returns the position of the line that changed.
+fn apply(edit lines: List<Text>, change: Change) -> Size {
+  spec before = old lines
+
+  // The only line that can be lost is one that reads just as the learner saw it.
+  claim match change {
+    :add(text) => lines == before + [text]
+    :replace(entry, text) if before.has(entry.text) =>
+      before[result] == entry.text and lines == before[..result] + [text] + before[result + 1..]
+    :replace(_, text) => lines == before + [text]
+    :remove(entry) if before.has(entry.text) =>
+      before[result] == entry.text and lines == before[..result] + before[result + 1..]
+    :remove(_) => lines == before
+  }
+
+  match change {
+    :replace(entry, text) if locate(lines, entry) is some(at) => {
+      lines[at] = text
+      at
+    }
+    :add(text) | :replace(_, text) => {
+      lines.push(text)
+      lines.size - 1
+    }
+    :remove(entry) => {
+      at = locate(lines, entry) else return entry.line_index
+      _ = lines.remove(at)
+      at
+    }
+  }
+}
+
+// The book as it was saved, and the entry that's nearest to the change.
+pub data Saved { entries: List<Entry>, nearest: Size }
+
+// The screen is frozen while a save waits for another prompter's.
+const longest_wait = 2s
+
+// Makes the change to what the file holds now, so that other programs' changes are kept.
+pub fn save(path: Path, change: Change) -> Saved {
+  var lines = List<Text>(), changed: Size = 0
+  io.update(path, wait: longest_wait, contents => {
+    lines = lines_of((contents else []).utf8() else fail io.error(path, :not_utf8))
+    changed = apply(edit lines, change)
+    lines.map(line => "{line}\n").join("").into_bytes()
+  })
+
+  entries = entries_of(lines)
+  nearest = entries.find_where(entry => entry.line_index >= changed) else max(entries.size - 1, 0)
+  Saved { entries, nearest }
+}

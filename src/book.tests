@@ -1,4 +1,6 @@
+import sim
 import system { FakeDisk }
+import tasks
 
 with Fs, Disk, FileInfo, FileControl = FakeDisk.new()
 
@@ -18,4 +20,65 @@ test "only a missing file counts as empty" {
   expect load("book").is_empty()
   Fs.files["book"] = [0x82, 0xcd]
   expect load("book") fails io.Error { reason: :not_utf8, .. }
+}
+
+test "a change leaves the other lines as they were" {
+  io.save("book", "# Ward\nはい\n\n熱\nはい")
+  expect save("book", :add("いいえ")).nearest == 3
+  expect save("book", :replace(load("book")[2], "ええ")).nearest == 2
+  expect save("book", :remove(load("book")[1])).nearest == 1
+  expect io.read_text("book") == "# Ward\nはい\n\nええ\nいいえ\n"
+}
+
+test "a line that another program has moved is still the one that changes" {
+  io.save("book", "はい\nいいえ\n")
+  entry = load("book")[0]
+  io.save("book", "ええ\nはい\nいいえ\n")
+  _ = save("book", :remove(entry))
+  _ = save("book", :remove(entry))
+  expect io.read_text("book") == "ええ\nいいえ\n"
+}
+
+test "if another program has rewritten the line being edited, both versions are kept" {
+  io.save("book", "はい\n")
+  entry = load("book")[0]
+  io.save("book", "はい = yes\n")
+  _ = save("book", :replace(entry, "はい1"))
+  expect io.read_text("book") == "はい = yes\nはい1\n"
+}
+
+test "a file that has become unreadable isn't overwritten" {
+  Fs.files["book"] = [0x82, 0xcd]
+  expect save("book", :add("はい")) fails io.Error { reason: :not_utf8, .. }
+  expect Fs.files["book"] == [0x82, 0xcd]
+}
+
+test "a power cut leaves the old book or the new one" {
+  io.save("book", "はい\n")
+  Disk.power_loss_after = each(0..10)
+  is_saved = {
+    _ = save("book", :add("ええ"))
+    true
+  } catch _ {
+    false
+  }
+
+  Disk.restart(each(0..10))
+  contents = io.read_text("book")
+  expect contents == "はい\nええ\n" or (not is_saved and contents == "はい\n")
+}
+
+test "saves that are made at the same time all keep their phrases" {
+  io.save("book", "はい\n")
+  var saved: List<Text> = ["はい"]
+  simulate(() => {
+    results = tasks.map(["あ", "い", "う"], text => {
+      _ = save("book", :add(text)) catch _ { return none }
+      some("{text}")
+    })
+
+    saved.append(results.filter_map(text => text))
+  })
+
+  for text in saved { expect load("book").count(entry => entry.text == text) == 1 }
 }
