@@ -1,5 +1,5 @@
 # Phrases for the ward. Check their accents against your own dictionary.
-おはよう ございま\す = Good morning.
+おはよう+ございま\す = Good morning.
 ど\う しま\した+か = What's the matter?
 おなか+が いた\い+です+か = Does your stomach hurt?
 ねつ\+は ありま\す+か = Do you have a fever?

@@ -1,9 +1,13 @@
 // The state of the interface, and what the learner can do to it.
-import ./book { Entry }
+import unicode
+import ./book { Change, Entry }
 import ./practice { Exit, Practice }
 import ./tempo { Tempo }
 
-pub type Screen = listing | practicing(Practice)
+// A phrase that's being typed. `original` is none if it's a new one.
+pub data Draft { text: Text = "", original: Entry? = none }
+
+pub type Screen = listing | practicing(Practice) | editing(Draft) | deleting(Entry)
 
 pub data App {
   entries: List<Entry>,
@@ -11,9 +15,10 @@ pub data App {
   screen: Screen = :listing,
   // The tempo carries over from one phrase to the next.
   tempo: Tempo = tempo.starting_tempo,
+  save_failure: Text? = none,
 }
 
-pub fn App.selected_entry(self) -> read Entry? { @entries.get(@selected) }
+pub fn App.selected_entry(self) -> Entry? { @entries.get(@selected) }
 
 // A line with a mistake stays in the list, where its preview says what's wrong.
 pub fn App.start_practice(edit self) {
@@ -24,9 +29,34 @@ pub fn App.start_practice(edit self) {
 
 pub fn App.end_practice(edit self, exit: Exit) {
   if @screen is :practicing(ended) { @tempo = ended.drill.tempo }
-  @screen = :listing
+  @return_to_list()
   if exit is :to_next_phrase and @selected + 1 < @entries.size {
     @selected += 1
     @start_practice()
   }
+}
+
+// A draft with a mistake stays open, and its preview says what's wrong.
+pub fn App.save_draft(edit self, path: Path) {
+  :editing(draft) = @screen else return
+  text = unicode.trim(draft.text)
+  _ = book.phrase_of(text) catch _ { return }
+  @save(path, if draft.original is some(entry) { :replace(entry, text) } else { :add(text) })
+}
+
+// If the save fails, the screen stays as it is, so that nothing has to be typed again.
+pub fn App.save(edit self, path: Path, change: Change) {
+  saved = book.save(path, change) catch e {
+    @save_failure = "Not saved: {e}"
+    return
+  }
+
+  @entries = saved.entries
+  @selected = saved.nearest
+  @return_to_list()
+}
+
+pub fn App.return_to_list(edit self) {
+  @screen = :listing
+  @save_failure = none
 }

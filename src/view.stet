@@ -1,8 +1,8 @@
 // What the screen shows, and what each key does.
 import extra/term_ui as ui
 import extra/tui { Run, Style }
-import ./app { App }
-import ./book
+import ./app { App, Draft }
+import ./book { Entry }
 import ./chunks { Span }
 import ./staff { Cue }
 
@@ -11,11 +11,17 @@ const warning = Style { color: :red }
 
 // This runs again after every key or timer, so change the state only inside a handler, such as
 // `if ui.is_pressed(…)` or `if ui.every(…)`.
-pub fn show(edit state: App) {
+pub fn show(edit state: App, path: Path) {
   ui.column(padding: (1, 0), () => {
     match edit state.screen {
       :listing => phrase_list(edit state)
       :practicing(practice) => if practice.show() is some(exit) { state.end_practice(exit) }
+      :editing(draft) => {
+        if editor(edit draft) { state.save_draft(path) }
+        show_save_failure(state)
+        if ui.is_pressed(:escape, help: "cancel") { state.return_to_list() }
+      }
+      :deleting(entry) => confirm_deletion(edit state, copy entry, path)
     }
 
     ui.key_help()
@@ -24,7 +30,10 @@ pub fn show(edit state: App) {
 
 fn phrase_list(edit state: App) {
   ui.panel("Phrases", height: :fill, padding: (1, 0), () => {
-    if state.entries.is_empty() { return ui.text("There are no phrases yet.") }
+    if state.entries.is_empty() {
+      return ui.text("There are no phrases yet. Press a to add one.")
+    }
+
     state.selected = ui.list("phrases", state.entries.size, state.selected, at => {
       (kana, meaning) = book.parts(state.entries[at].text)
       runs = [Run { text: kana }, Run { text: "  {meaning}", style: faint }]
@@ -32,9 +41,56 @@ fn phrase_list(edit state: App) {
     })
   })
 
-  if state.selected_entry() is some(entry) { preview(entry.text, :fixed(staff.line_height + 1)) }
-  if ui.is_pressed(:enter, help: "practice") { state.start_practice() }
+  if state.selected_entry() is some(entry) {
+    preview(entry.text, :fixed(staff.line_height + 1))
+    if ui.is_pressed(:enter, help: "practice") { state.start_practice() }
+    if ui.is_pressed(:char('e'), help: "edit") {
+      state.screen = :editing(Draft { text: entry.text, original: entry })
+    }
+
+    if ui.is_pressed(:char('d'), help: "delete") { state.screen = :deleting(entry) }
+  }
+
+  if ui.is_pressed(:char('a'), help: "add") { state.screen = :editing(Draft {}) }
   if ui.is_pressed(:char('q'), help: "quit") { ui.quit() }
+}
+
+const notation = [
+  (`いた\い`, "a backslash follows the last high beat"),
+  ("いたい2", "or the dictionary's number follows the word, with 0 or none for flat"),
+  (`ねつ\+は`, "a plus joins a particle to its word, and a space separates words"),
+  ("= a fever", "the meaning can go at the end"),
+]
+
+// Returns true at Enter.
+fn editor(edit draft: Draft) -> Bool {
+  var is_submitted = false
+  ui.panel("Type a phrase in kana, and Enter to save it", padding: (1, 0), () => {
+    is_submitted = ui.text_input("phrase", edit draft.text)
+  })
+
+  for (example, explanation) in notation {
+    ui.row(() => {
+      ui.label(example, width: :fixed(10))
+      ui.label(explanation, style: faint)
+    })
+  }
+
+  ui.label("")
+  if draft.text.is_empty() { ui.spacer() } else { preview(draft.text, :fill) }
+  is_submitted
+}
+
+fn confirm_deletion(edit state: App, entry: Entry, path: Path) {
+  ui.panel("Delete this phrase?", padding: (1, 0), () => ui.label(entry.text))
+  preview(entry.text, :fill)
+  show_save_failure(state)
+  if ui.is_pressed(:char('y'), help: "delete") { state.save(path, :remove(entry)) }
+  if ui.is_pressed(:escape, help: "keep") { state.return_to_list() }
+}
+
+fn show_save_failure(state: App) {
+  if state.save_failure is some(message) { ui.text(message, style: warning) }
 }
 
 // Draws a line of the book, or says what's wrong with it.

@@ -27,7 +27,9 @@ fn Learner.new(contents: Str) -> Learner {
 
 fn Learner.screen(edit self) -> Text {
   edit state = @state
-  @session.render((edit provider) => with ui.View = edit provider { show(edit state) }).text()
+  @session
+    .render((edit provider) => with ui.View = edit provider { show(edit state, "book") })
+    .text()
 }
 
 fn Learner.press(edit self, keys: Str) -> Text {
@@ -134,4 +136,59 @@ test "Esc goes back to the list, and a line with a mistake can't be practiced" {
   expect not learner.press("\r").contains("Phrases")
   expect learner.press(escape).contains("Phrases")
   expect learner.press(down + "\r").contains("熱 isn't kana")
+}
+
+test "a phrase is drawn as it's typed, and Enter saves and selects it" {
+  var learner = Learner.new(ward)
+  expect learner.press("aねつ2+は").contains("ne  tsu   wa")
+  screen = learner.press(" = a quick fever \r")
+  expect screen.contains("Phrases") and screen.contains("ne  tsu   wa")
+  expect io.read_text("book") == "{ward}ねつ2+は = a quick fever\n"
+}
+
+test "a draft with a mistake isn't saved, and Esc drops it" {
+  var learner = Learner.new(ward)
+  expect learner.press("aょ\r").contains("A small ょ must come")
+  expect learner.press(escape).contains("Phrases") and io.read_text("book") == ward
+}
+
+test "a line with a mistake can be corrected in place" {
+  var learner = Learner.new("お熱\nはい\n")
+  _ = learner.press("e\x7fねつ2\r")
+  expect io.read_text("book") == "おねつ2\nはい\n"
+}
+
+test "a phrase is deleted only after y" {
+  var learner = Learner.new("はい\nいいえ\n")
+  _ = learner.press(down + "d\r")
+  _ = learner.press(escape)
+  expect io.read_text("book") == "はい\nいいえ\n"
+  _ = learner.press("dy")
+  expect io.read_text("book") == "はい\n"
+  expect learner.press("dy").contains("no phrases yet")
+}
+
+test "a draft that can't be saved stays on the screen for another try" {
+  var learner = Learner.new("")
+  Fs.free_bytes = 0
+  screen = learner.press("aはい\r")
+  expect screen.contains("Not saved") and screen.contains("ha   i")
+  Fs.free_bytes = 1_000_000
+  expect not learner.press("\r").contains("Not saved") and io.read_text("book") == "はい\n"
+}
+
+test "no keys, at any size of screen, leave the list different from the file" (
+  choices: List<u8>,
+  columns: u8,
+  rows: u8,
+) {
+  var learner = Learner.new(ward)
+  learner.session.resize((columns % 100, rows % 30))
+  keys = ["\r", " ", escape, up, down, left, right, "a", "e", "d", "y", "きょ", "\x7f"]
+  for choice in choices.first_items(40) {
+    _ = learner.press(keys[choice % keys.size])
+    if learner.session.next_timeout() is not none { _ = learner.wait_a_beat() }
+  }
+
+  expect learner.state.entries == book.load("book")
 }
