@@ -40,6 +40,9 @@ pub type Drill {
     first <= @spoken <= last and @chunks[@spoken].has(beat)
   }
 
+  // No key changes where the phrase is divided.
+  claim every method { @chunks == old @chunks }
+
 // Returns the first and last chunks of a pass.
 fn chunks_in_pass(step: Step, newest: Size, count: Size) -> (Int, Int) {
   match step {
@@ -84,11 +87,27 @@ pub fn Drill.pace(self) -> Pace {
   }
 }
 
-pub fn Drill.beat_ms(self) -> Int { tempo.beat_ms(@tempo, @pace()) }
+pub fn Drill.beat_ms(self) -> Int {
+  // A loop is plainly slower than the learner's tempo, and rejoining lies between the two.
+  spec usual = 60_000 / @tempo
+  claim match @step {
+    :building(_) | :finished => result == usual
+    :looping(_, _) => 2 * result >= 3 * usual
+    :rejoining(_) => usual < result and 2 * result < 3 * usual
+  }
+
+  tempo.beat_ms(@tempo, @pace())
+}
 
 pub fn Drill.tick(edit self) {
   spec before = old self
   spec ends_pass = before.marker is :on_beat(beat) and beat + 1 == before.pass().end
+
+  // Every pass is counted in, and a count-in always runs out.
+  claim if ends_pass { @marker == :counting(3) }
+  claim if before.marker is :counting(left) and before.step is not :finished {
+    if left > 1 { @marker is :counting(now) and now == left - 1 } else { @marker is :on_beat(_) }
+  }
 
   // The marker enters at the start of the pass, and then moves one beat at a time.
   claim if @marker is :on_beat(beat) {
@@ -103,7 +122,9 @@ pub fn Drill.tick(edit self) {
   spec ends_stage = ends_pass and before.step is :building(done) and done >= 1
   claim @newest == if ends_stage and before.newest > 0 { before.newest - 1 } else { before.newest }
   claim (@step is :finished) == (before.step is :finished or (ends_stage and before.newest == 0))
-  claim @chunks == before.chunks
+  claim if ends_pass and before.step is :building(done) and @step is not :finished {
+    @step == :building(if done == 0 { 1 } else { 0 })
+  }
 
   // A stumble loops three times and rejoins once, and then the stage that it broke starts over.
   claim if before.step is :looping(chunk, done) and ends_pass {
@@ -154,7 +175,7 @@ pub fn Drill.mark_stumble(edit self) {
   // The chunk under the marker loops slowly, and what has been built so far is kept.
   claim @step == :looping(old @spoken, 0) and @marker is :counting(_) and @pace() is :slow
   claim if old @marker is :on_beat(beat) { @pass().has(beat) }
-  claim @newest == old @newest and @chunks == old @chunks
+  claim @newest == old @newest
 
   @loop_on(@spoken)
 }
