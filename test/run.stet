@@ -1,22 +1,14 @@
-// Types into the built program, PROGRAM, on a terminal of its own, and checks what it draws.
-//
-// Keep this to starting, a key or two and quitting. Test whole screens with a ui.Session.
+// Types into the built program, PROGRAM, on a terminal of its own, and checks what it draws and
+// saves, and that it keeps time.
 import exec
 import io
-import net
 import settings
 import tasks
 import extra/tui
 
-// Plays the program's output on `screen`, which is a terminal emulator, until that shows `text`.
-fn wait_for(terminal: net.Conn, edit screen: tui.Pane, text: Str) {
-  while not screen.frame(0).text().contains(text) {
-    output = tasks.limit_waits(10s, () => terminal.next()) catch _ { none }
-    _ = screen.push(output else panic("it didn't show {text}, but {screen.frame(0).text()}"))
-  }
-}
+type Running { child: exec.Child, screen: tui.Pane }
 
-fn main() {
+fn Running.new() -> Running {
   program = settings.program("PROGRAM") else panic("PROGRAM isn't set")
   options = exec.Start {
     input: :terminal,
@@ -26,14 +18,72 @@ fn main() {
     input_permit: exec.any_input(),
   }
 
-  io.save("book.txt", "おはよう = Good morning.")
   :started(child) = exec.start("{program} book.txt", options) else panic("it didn't start")
-  terminal = Exec.stream(child, :input) else panic("it has no terminal")
-  var screen = tui.Pane.new(80, 24, 0)
-  wait_for(terminal, edit screen, "Good morning.")
-  terminal.add("q".bytes)
+  Running { child, screen: tui.Pane.new(80, 24, 0) }
+}
+
+fn Running.send(self, keys: Str) {
+  terminal = Exec.stream(@child, :input) else panic("it has no terminal")
+  terminal.add(keys.bytes)
+}
+
+fn Running.next_output(self) -> List<u8>? {
+  terminal = Exec.stream(@child, :input) else panic("it has no terminal")
+  tasks.limit_waits(20s, () => terminal.next())
+}
+
+// Plays the program's output on a terminal emulator, until that shows `text`.
+fn Running.wait_for(edit self, text: Str) {
+  while not @screen.frame(0).text().contains(text) {
+    output = @next_output() catch _ { none }
+    _ = @screen.push(output else panic("it didn't show {text}, but {@screen.frame(0).text()}"))
+  }
+}
+
+fn Running.press(edit self, keys: Str, then_shows: Str) {
+  @send(keys)
+  @wait_for(then_shows)
+}
+
+fn Running.quit(edit self) {
+  @press("\x1b", then_shows: "Phrases")
+  @send("q")
 
   // Read to the end, since it can't end while the terminal's buffer is full.
-  while tasks.limit_waits(10s, () => terminal.next()) is not none {}
-  if not exec.wait_for_end(child) is :exited(0) { panic("it didn't end cleanly") }
+  while @next_output() is not none {}
+  if not exec.wait_for_end(@child) is :exited(0) { panic("it didn't end cleanly") }
+}
+
+fn first_session() {
+  var prompter = Running()
+  prompter.wait_for("no phrases yet")
+  prompter.press("a", then_shows: "Type a phrase")
+  prompter.press("はい1 = Yes\r", then_shows: "はい1  Yes")
+  if io.read_text("book.txt") != "はい1 = Yes\n" { panic("the phrase wasn't saved") }
+  prompter.press("\r", then_shows: "●")
+
+  // The count-in and the two beats last 625 ms each. A busy machine can only make that longer.
+  stumbled = Clock.monotonic()
+  prompter.press(" ", then_shows: "60% speed (2/3)")
+  if Clock.monotonic() - stumbled < 3s { panic("the loop wasn't slow") }
+  prompter.quit()
+}
+
+// There's no limit on either size, so these are far beyond what a learner would write.
+fn huge_book() {
+  io.save("book.txt", "きょう1+は ".repeat(10_000) + "\n" + "はい1 = Yes\n".repeat(50_000))
+  var prompter = Running()
+  prompter.wait_for("kyo")
+  prompter.press("\r", then_shows: "last 1 of 5000 chunks")
+  prompter.wait_for("●")
+  prompter.press("\x1b", then_shows: "Phrases")
+  prompter.press("aいいえ3 = No\r", then_shows: "いいえ3  No")
+  if io.read_text("book.txt").lines().size != 50_002 { panic("a line was lost") }
+  prompter.press("\r", then_shows: "whole phrase")
+  prompter.quit()
+}
+
+fn main() {
+  first_session()
+  huge_book()
 }
