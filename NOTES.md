@@ -7,6 +7,8 @@
   spaces, together with the particles that she joins to it.
 - **Which pitch?** Tokyo pitch, as dictionaries draw it, one word at a time. The rise of a question
   and the gradual fall of a long sentence aren't drawn.
+- **Which neighbors does a chunk rejoin?** Only those that have been added so far, so that a stumble
+  never brings in something new. At the first stage, the chunk is just said alone at 80% speed.
 
 ## Rules that must always hold
 1. **The beats are right.** A small ya, yu or yo shares the beat before it. A small tsu or a long
@@ -18,3 +20,22 @@
    is added.
 6. **Slowing down keeps the rhythm.** Every beat of a pass is as long as every other, at any speed.
 7. **I never lose a phrase** that I didn't delete.
+
+## Other rules
+- A chunk takes whole words from the end while they fit in six beats. A longer word stands alone.
+- A loanword's small vowel, as in ティ, shares a beat. A pair that isn't a Japanese sound, such as
+  かゃ or ねぇ, is refused, as are kanji, Latin letters and a mark in the middle of a beat.
+- A word has one drop at most. A number counts beats from the start of the word, or from its last +.
+- `'`, `’`, `↓` and `¥` also mark a drop. Full-width marks and half-width kana are accepted.
+- Commas, full stops, `?` and `!` end a word and take no beat.
+- Letters are Hepburn and follow the kana, so おう is `o u`. A small tsu shows the consonant that it
+  holds, or `'` if there's none. は and へ are `wa` and `e` only when they stand alone after a +.
+- The tempo starts at 160 beats a minute, and goes from 60 to 480 in steps of 20. It carries over to
+  the next phrase, but not to the next run.
+- Changing the tempo, or going on after a pause, counts the pass in again.
+- After rejoining, the stage that was interrupted is said twice from the start.
+- A line of the file that has a mistake is listed with its reason, and can't be practiced. A draft
+  that has one can't be saved.
+- A change is saved at once, into what the file holds then. If another program has rewritten the
+  line being edited, both versions are kept. If the save fails, the draft stays open.
+- The file has to be UTF-8. Saving writes LF line endings, and no byte-order mark.

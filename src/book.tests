@@ -82,3 +82,10 @@ test "saves that are made at the same time all keep their phrases" {
 
   for text in saved { expect load("book").count(entry => entry.text == text) == 1 }
 }
+
+const ward: [u8] = embed "../examples/ward.txt"
+
+test "every sample phrase can be read" {
+  io.save("book", ward)
+  expect load("book").map(entry => phrase_of(entry.text)).size == 10
+}
