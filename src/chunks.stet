@@ -35,6 +35,8 @@ pub fn split(beats: [Beat]) -> List<Span> {
   while end > 0 {
     invariant end == (backward.last()?.start else beats.size)
     invariant backward.is_empty() or backward[0].end == beats.size
+
+    // Each new chunk ends where the one that was found before it begins.
     invariant every i in 1..backward.size { backward[i].end == backward[i - 1].start }
 
     start = chunk_start(beats, end)

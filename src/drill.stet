@@ -55,6 +55,7 @@ fn chunks_in_pass(step: Step, newest: Size, count: Size) -> (Int, Int) {
 pub fn Drill.new(phrase: Phrase, tempo: Tempo) -> Drill {
   // Practice begins with the last chunk alone.
   claim result.chunks == chunks.split(phrase.beats) and result.newest == result.chunks.size - 1
+  claim result.step == :building(0) and result.marker == :counting(3)
 
   spans = chunks.split(phrase.beats)
   Drill { chunks: spans, newest: spans.size - 1, tempo, spoken: spans.size - 1 }
