@@ -16,6 +16,11 @@ test "short words are grouped from the end, up to six beats" {
   expect chunked("きょう ちゅうしゃ") == ["きょうちゅうしゃ"]
 }
 
+test "a は that's read as wa stays in its word's chunk" {
+  expect chunked(`それで\は、はかりま\す`) == ["それでは", "はかります"]
+  expect chunked(`びょうき+で\は+ありません`) == ["びょうきではありません"]
+}
+
 test "a long word is never cut, and keeps its particle" {
   expect chunked("この ナースステーション+に きて") == ["この", "ナースステーションに", "きて"]
 }

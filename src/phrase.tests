@@ -30,6 +30,27 @@ test "は and へ are particles only when they're joined on alone" {
   expect spoken(`ここ+に\+は`) == "ko.KO.NI.wa"
 }
 
+test "a greeting ends in wa" {
+  expect spoken(each("こんにちは", "コンニチハ", "ｺﾝﾆﾁﾊ")) == "ko.N.NI.CHI.WA"
+  expect Phrase.read("こんにちは").beats.map(beat => beat.kana).join(" ") == "こ ん に ち は"
+  expect spoken(each("こんばんは[0]", "こんばんは5")) == "ko.N.BA.N.WA"
+  expect spoken(`それで\は、はかりま\す`) == "so.RE.DE.wa ha.KA.RI.MA.su"
+}
+
+test "a double particle ends in wa" {
+  expect spoken(each("ここ+には", "ここ+に+は")) == "ko.KO.NI.WA"
+  expect spoken(`びょうき+で\は+ありません`) == "byo.U.KI.DE.wa.a.ri.ma.se.n"
+}
+
+test "a は that only looks like one of those is ha" {
+  expect spoken("は1+が") == "HA.ga"
+  expect spoken("はは1+は") == "HA.ha.wa"
+  expect spoken("のうは1+の") == "NO.u.ha.no"
+  expect spoken("ではじめる") == "de.HA.JI.ME.RU"
+  expect spoken("このは1") == "KO.no.ha"
+  expect spoken("ねつ2は") == "ne.TSU.ha"
+}
+
 test "any dictionary's drop mark will do" {
   expect spoken("いた{each(`\`, "\u{ff3c}", "ꜜ", "↓", "¥", "￥", "'", "’")}い") == "i.TA.i"
 }

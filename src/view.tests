@@ -146,6 +146,18 @@ test "a phrase is drawn as it's typed, and Enter saves and selects it" {
   expect io.read_text("book") == "{ward}ねつ2+は = a quick fever\n"
 }
 
+test "hello ends in wa in the editor, the list, the practice and the question before deleting" {
+  var learner = Learner.new("")
+  letters = "ko   n    ni  chi   wa"
+  expect learner.press("aこんにちは").contains(letters)
+  expect learner.press("\r").contains(letters) and io.read_text("book") == "こんにちは\n"
+  _ = learner.press("\r")
+  expect learner.watch_pass() == "ko:375 n:375 ni:375 chi:375 wa:375"
+  _ = learner.press(escape)
+  screen = learner.press("d")
+  expect screen.contains("Delete this phrase?") and screen.contains(letters)
+}
+
 test "a draft with a mistake isn't saved, and Esc drops it" {
   var learner = Learner.new(ward)
   expect learner.press("aょ\r").contains("A small ょ must come")
