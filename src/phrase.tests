@@ -124,3 +124,87 @@ test "the beats, words and drops that were written are the ones that are read" (
   beats = Phrase.read(text).beats
   expect beats.map(beat => (beat.kana, beat.begins_word, beat.precedes_drop)) == expected
 }
+
+// The pieces that README.md lists, with the letters that come before their last beat. They're
+// written out again here, so that the tests don't rely on the program's list.
+const listed_pieces = [
+  ("こんにちは", "ko n ni chi"),
+  ("こんばんは", "ko n ba n"),
+  ("それでは", "so re de"),
+  ("じつは", "ji tsu"),
+  ("または", "ma ta"),
+  ("では", "de"),
+  ("には", "ni"),
+  ("とは", "to"),
+  ("のは", "no"),
+  ("からは", "ka ra"),
+  ("までは", "ma de"),
+  ("よりは", "yo ri"),
+]
+
+fn letters_of(text: Str) -> Text { Phrase.read(text).beats.map(beat => beat.letters).join(" ") }
+
+fn to_katakana(hiragana: Char) -> Char {
+  Char.of(u32(Int(hiragana) + Int('ア') - Int('あ'))) else panic("it's a kana")
+}
+
+// Ways to write a piece: in either script or a mix, and with no mark or one for any of its beats.
+fn ways_to_write(piece: Str) -> List<Text> {
+  hiragana = piece.char_list().map(char => "{char}")
+  katakana = piece.char_list().map(char => "{to_katakana(char)}")
+  var ways = List<Text>()
+  for kana in [hiragana, katakana, katakana[..1] + hiragana[1..]] {
+    unmarked = kana.join("")
+    ways.append([unmarked, "{unmarked}0", "{unmarked}[0]"])
+    for drop in 1..=kana.size {
+      (before, after) = (kana[..drop].join(""), kana[drop..].join(""))
+      ways.append(["{before}\\{after}", "{before}ꜜ{after}", "{before}{drop}{after}"])
+      ways.append(["{unmarked}{drop}", "{unmarked}[{drop}]"])
+    }
+  }
+
+  ways
+}
+
+test "a listed piece ends in wa, wherever it stands and however it's written" {
+  for (piece, stem) in listed_pieces {
+    for written in ways_to_write(piece) {
+      expect letters_of(written) == "{stem} wa"
+      expect letters_of("きょう+{written}") == "kyo u {stem} wa"
+      expect letters_of("{written}+ね") == "{stem} wa ne"
+      expect letters_of("は、はは+{written}+{piece}。は") == "ha ha ha {stem} wa {stem} wa ha"
+    }
+  }
+}
+
+// Kana and their letters, to put around a listed piece.
+const other_beats = [("は", "ha"), ("へ", "he"), ("こ", "ko"), ("な", "na"), ("しょ", "sho")]
+
+type FewPicks = List<u8> where 1 <= it.size <= 4
+
+test "a longer piece that contains a listed one keeps its ha" (picks: FewPicks, position: u8) {
+  for (piece, stem) in listed_pieces {
+    var sounds = picks.map(pick => other_beats[pick % other_beats.size])
+    sounds.insert(position % (picks.size + 1), (piece, "{stem} ha"))
+    kana = sounds.map(sound => sound.0)
+    letters = sounds.map(sound => sound.1).join(" ")
+    expect letters_of(kana.join("")) == letters
+    expect letters_of("きょう+{kana.join("")}+は") == "kyo u {letters} wa"
+
+    // A mark doesn't divide a piece, as a + does.
+    for at in 1..kana.size {
+      for mark in [`\`, "1", "[0]"] {
+        expect letters_of("{kana[..at].join("")}{mark}{kana[at..].join("")}") == letters
+      }
+    }
+  }
+}
+
+test "a piece that's nearly a listed one keeps its ha" {
+  for written in ways_to_write(each("にちは", "ばんは", "れでは", "つは", "ては", "へは")) {
+    expect letters_of(written).ends_with(" ha") and letters_of("ここ+{written}").ends_with(" ha")
+  }
+
+  expect letters_of("こんに+ちは で は") == "ko n ni chi ha de ha"
+  expect letters_of("でぃは にゃは ではー") == "di ha nya ha de ha a"
+}
