@@ -20,6 +20,9 @@
    is added.
 6. **Slowing down keeps the rhythm.** Every beat of a pass is as long as every other, at any speed.
 7. **I never lose a phrase** that I didn't delete.
+8. **The greetings and particles that README.md lists end in `wa`,** however I mark their drop. A は
+   or へ that stands alone after a + is `wa` or `e`. Every other は is `ha`. How a は is read never
+   changes the kana, beats, pitch or chunks.
 
 ## Other rules
 - A chunk takes whole words from the end while they fit in six beats. A longer word stands alone.
@@ -29,7 +32,7 @@
 - `'`, `’`, `↓` and `¥` also mark a drop. Full-width marks and half-width kana are accepted.
 - Commas, full stops, `?` and `!` end a word and take no beat.
 - Letters are Hepburn and follow the kana, so おう is `o u`. A small tsu shows the consonant that it
-  holds, or `'` if there's none. は and へ are `wa` and `e` only when they stand alone after a +.
+  holds, or `'` if there's none.
 - The tempo starts at 160 beats a minute, and goes from 60 to 480 in steps of 20. It carries over to
   the next phrase, but not to the next run.
 - Changing the tempo, or going on after a pause, counts the pass in again.

@@ -30,6 +30,18 @@ has one phrase on each line, and lines that begin with `#` are comments.
 | `ねつ\+は` | Join a particle to its word, so that は is read as wa, and へ as e. |
 | `は\い = Yes` | Add the meaning. |
 
+### When は is wa
+A *piece* is a whole word that has no +, or what the + signs divide a word into. When a piece is
+exactly one of these, its last beat is `wa`:
+
+こんにちは, こんばんは, それでは, じつは, または, では, には, とは, のは, からは, までは, よりは
+
+Drop marks and numbers don't count when a piece is compared, and katakana is read like hiragana. So
+`コンニチハ`, `それで\は` and `ここ+には` all end in `wa`.
+
+Any other particle は or へ needs a + of its own, since the prompter doesn't guess. `ねつ2+は` is
+`ne tsu wa`, but `ねつ2は` is `ne tsu ha`, and `ここには` is `ko ko ni ha`.
+
 ## Practicing
 Each pass is counted in. You say the last chunk twice, then the last two chunks twice, and so on up
 to the whole phrase. If you mark a stumble, that chunk loops three times at 60% speed, and is said
@@ -55,6 +67,6 @@ once with its neighbors at 80%. Then the building goes on.
 - The marker moves one beat at a time, and all the beats of a pass are given the same length.
 - Adding, editing or deleting a line leaves the book's other lines as they were.
 
-These are only tested: finding the words and drops in what you type, the Latin letters, the screen
-and its keys, the timer that plays the beats, and reading and writing the file, which includes a
-power cut, a full disk and saves at the same time.
+These are only tested: finding the words and drops in what you type, the Latin letters (including
+when は is `wa`), the screen and its keys, the timer that plays the beats, and reading and writing
+the file, which includes a power cut, a full disk and saves at the same time.

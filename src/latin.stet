@@ -53,6 +53,18 @@ fn in_hiragana(mora: Mora) -> Text {
   Mora { kana: to_hiragana(mora.kana), small: mora.small.map(small => to_hiragana(small)) }.text()
 }
 
+// Greetings and double particles whose last は is a particle. README.md gives the same list.
+const ending_in_wa = [
+  "こんにちは", "こんばんは", "それでは", "じつは", "または",
+  "では", "には", "とは", "のは", "からは", "までは", "よりは",
+]
+
+// Only an exact match counts, since kana alone can't settle how は is read: このは is a leaf.
+pub fn ends_in_wa(piece: [Mora]) -> Bool {
+  if piece.last()?.kana is not some('は' | 'ハ') { return false }  // This is only for speed.
+  ending_in_wa.has(piece.map(mora => in_hiragana(mora)).join(""))
+}
+
 // A small tsu holds the consonant that comes next. With none to hold, it's a catch in the breath.
 fn held_consonant(next: Mora?) -> Text {
   following = next else return "'"

@@ -70,19 +70,21 @@ type Word { morae: List<Mora> = [], drop: Drop? = none, particles: Set<Size> = S
 
 fn read_word(text: Str) -> List<Beat> {
   var word = Word {}
-  for index, part in text.split('+').list() {
-    if part.is_empty() { fail Problem.stray_plus }
+  for index, piece in text.split('+').list() {
+    if piece.is_empty() { fail Problem.stray_plus }
     start = word.morae.size
-    word.add_part(part)
-    if index > 0 and word.morae.size == start + 1 { word.particles.add(start) }
+    word.add_piece(piece)
+    added = word.morae[start..]
+    is_lone_particle = index > 0 and added.size == 1
+    if is_lone_particle or latin.ends_in_wa(added) { word.particles.add(word.morae.size - 1) }
   }
 
   word.beats()
 }
 
-fn Word.add_part(edit self, part: Str) {
+fn Word.add_piece(edit self, piece: Str) {
   start = @morae.size
-  var rest = part
+  var rest = piece
   while not rest.is_empty() {
     (kana, after_kana) = unicode.split_prefix_where(rest, char => is_kana(char))
     @add_kana(kana)
