@@ -9,6 +9,8 @@
   and the gradual fall of a long sentence aren't drawn.
 - **Which neighbors does a chunk rejoin?** Only those that have been added so far, so that a stumble
   never brings in something new. At the first stage, the chunk is just said alone at 80% speed.
+- **What does a small tsu hold before a particle は or へ?** It shows `h`, so `あっ+は` is `a h wa`,
+  though `a w wa` would be nearer the sound.
 
 ## Rules that must always hold
 1. **The beats are right.** A small ya, yu or yo shares the beat before it. A small tsu or a long
