@@ -38,6 +38,8 @@
 - The tempo starts at 160 beats a minute, and goes from 60 to 480 in steps of 20. It carries over to
   the next phrase, but not to the next run.
 - Changing the tempo, or going on after a pause, counts the pass in again.
+- A stumble during a rejoining pass starts a new loop. The rejoining pass after that loop also takes
+  in all of the one that was cut short.
 - After rejoining, the stage that was interrupted is said twice from the start.
 - A line of the file that has a mistake is listed with its reason, and can't be practiced. A draft
   that has one can't be saved.

@@ -50,7 +50,7 @@ once with its neighbors at 80%. Then the building goes on.
 | Key | What it does |
 |-|-|
 | Space | Marks a stumble on the chunk under the marker, or during a count-in, the one just said |
-| Left, Right | Adds or removes a chunk. During a loop, moves the loop to the next chunk that way |
+| Left, Right | Adds or removes a chunk. During a loop, moves the loop to the next chunk that way. While a chunk rejoins, does nothing |
 | Up, Down | Changes the tempo |
 | Enter | Pauses or goes on. After the last pass, moves to the next phrase |
 | Esc | Goes back to the list |

@@ -29,26 +29,72 @@ pub type Drill {
   // The chunk under the marker. It stays through a count-in, since a stumble at the end of a pass
   // is marked a moment later.
   pub readonly spoken: Size,
+  // The first and last chunks of a rejoining pass that another stumble cut short. The next
+  // rejoining pass takes them in.
+  pub readonly unjoined: (Size, Size)? = none,
 }
   claim chunks.are_in_a_row(@chunks) and @newest <= @spoken < @chunks.size
   claim if @step is :looping(chunk, _) { chunk == @spoken }
   claim if @step is :rejoining(chunk) { @newest <= chunk < @chunks.size }
+  claim if @unjoined is some((first, last)) {
+    is_recovering(@step) and @newest <= first <= last < @chunks.size
+  }
 
   // The marker stays inside the pass.
   claim if @marker is :on_beat(beat) {
-    (first, last) = chunks_in_pass(@step, @newest, @chunks.size)
+    (first, last) = chunks_in_pass(@step, @newest, @chunks.size, @unjoined)
     first <= @spoken <= last and @chunks[@spoken].has(beat)
   }
 
   // No key changes where the phrase is divided.
   claim every method { @chunks == old @chunks }
 
+  // Chunks come and go one at a time, and never between a stumble and the end of its rejoining.
+  claim every method { old @newest - 1 <= @newest <= old @newest + 1 }
+  claim every method {
+    if is_recovering(old @step) { @newest == old @newest }
+  }
+
+  // No key gets past a loop or a rejoining pass. Only playing them does.
+  claim every method except [tick, end_pass] {
+    if is_recovering(old @step) { @step == old @step or @step is :looping(_, 0) }
+  }
+
+  // Whatever interrupts it, a rejoining is owed until a pass that has it is played to its end.
+  claim every method except [end_pass] {
+    every chunk in 0..@chunks.size {
+      if (old self).owes_rejoining(chunk) and not @owes_rejoining(chunk) {
+        (old self).ends_rejoining_of(chunk)
+      }
+    }
+  }
+
+spec fn is_recovering(step: Step) -> Bool { step is :looping(_, _) | :rejoining(_) }
+
+// Whether this chunk, or a neighbor of it, has been looped and hasn't yet been joined up again.
+spec fn Drill.owes_rejoining(self, chunk: Int) -> Bool {
+  (@step is :rejoining(looped) and looped - 1 <= chunk <= looped + 1 and chunk >= @newest)
+    or (@unjoined is some((first, last)) and first <= chunk <= last)
+}
+
+// Whether the marker is on the last beat of a rejoining pass that has this chunk in it.
+spec fn Drill.ends_rejoining_of(self, chunk: Int) -> Bool {
+  (first, last) = chunks_in_pass(@step, @newest, @chunks.size, @unjoined)
+  @step is :rejoining(_)
+    and first <= chunk <= last
+    and @marker is :on_beat(beat)
+    and @chunks.get(last)?.end == beat + 1
+}
+
 // Returns the first and last chunks of a pass.
-fn chunks_in_pass(step: Step, newest: Size, count: Size) -> (Int, Int) {
+fn chunks_in_pass(step: Step, newest: Size, count: Size, unjoined: (Size, Size)?) -> (Int, Int) {
   match step {
     :building(_) | :finished => (newest, count - 1)
     :looping(chunk, _) => (chunk, chunk)
-    :rejoining(chunk) => (max(chunk - 1, newest), min(chunk + 1, count - 1))
+    :rejoining(chunk) => {
+      (first, last) = unjoined else (chunk, chunk)
+      (min(first, max(chunk - 1, newest)), max(last, min(chunk + 1, count - 1)))
+    }
   }
 }
 
@@ -72,11 +118,14 @@ pub fn Drill.pass(self) -> Span {
 
   claim if @step is :looping(chunk, _) { result == @chunks[chunk] }
   claim if @step is :rejoining(chunk) {
-    result.start == @chunks[if chunk > @newest { chunk - 1 } else { chunk }].start
-      and result.end == @chunks[if chunk + 1 < @chunks.size { chunk + 1 } else { chunk }].end
+    earlier = if chunk > @newest { chunk - 1 } else { chunk }
+    later = if chunk + 1 < @chunks.size { chunk + 1 } else { chunk }
+    (first_owed, last_owed) = @unjoined else (chunk, chunk)
+    result.start == @chunks[min(earlier, first_owed)].start
+      and result.end == @chunks[max(later, last_owed)].end
   }
 
-  (first, last) = chunks_in_pass(@step, @newest, @chunks.size)
+  (first, last) = chunks_in_pass(@step, @newest, @chunks.size, @unjoined)
   Span { start: @chunks[first].start, end: @chunks[last].end }
 }
 
@@ -139,7 +188,7 @@ pub fn Drill.tick(edit self) {
   claim if before.step is :rejoining(_) and ends_pass { @step == :building(0) }
   claim if not ends_pass { @step == before.step }
 
-  (first, last) = chunks_in_pass(@step, @newest, @chunks.size)
+  (first, last) = chunks_in_pass(@step, @newest, @chunks.size, @unjoined)
   match @marker {
     :counting(_) if @step is :finished => {}
     :counting(left) if left > 1 => @marker = :counting(left - 1)
@@ -151,8 +200,8 @@ pub fn Drill.tick(edit self) {
 }
 
 fn Drill.enter_chunk(edit self, chunk: Size) {
-  require chunk >= chunks_in_pass(@step, @newest, @chunks.size).0
-  require chunk <= chunks_in_pass(@step, @newest, @chunks.size).1
+  require chunk >= chunks_in_pass(@step, @newest, @chunks.size, @unjoined).0
+  require chunk <= chunks_in_pass(@step, @newest, @chunks.size, @unjoined).1
 
   @spoken = chunk
   @marker = :on_beat(@chunks[chunk].start)
@@ -166,7 +215,10 @@ fn Drill.end_pass(edit self) {
     :building(_) | :finished => @step = :finished
     :looping(chunk, done) if done + 1 < passes_to_loop => @step = :looping(chunk, done + 1)
     :looping(chunk, _) => @step = :rejoining(chunk)
-    :rejoining(_) => @step = :building(0)
+    :rejoining(_) => {
+      @step = :building(0)
+      @unjoined = none
+    }
   }
 }
 
@@ -178,29 +230,57 @@ pub fn Drill.mark_stumble(edit self) {
   claim if old @marker is :on_beat(beat) { @pass().has(beat) }
   claim @newest == old @newest
 
+  // Only a rejoining pass has to be made up later.
+  claim if old @step is not :rejoining(_) { @unjoined == old @unjoined }
+  claim if old @step is :rejoining(_) {
+    @unjoined is some(owed)
+      and (old self).pass() == Span { start: @chunks[owed.0].start, end: @chunks[owed.1].end }
+  }
+
   @loop_on(@spoken)
 }
 
 // Adds a chunk. During a loop it moves the loop instead, for a stumble that was marked too late.
 pub fn Drill.step_earlier(edit self) {
-  if @step is :looping(chunk, _) {
-    if chunk > @newest { @loop_on(chunk - 1) }
-  } else if @newest > 0 {
-    @build_from(@newest - 1)
+  spec before = old self
+  claim match before.step {
+    :building(_) | :finished if before.newest > 0 =>
+      @newest == before.newest - 1 and @step == :building(0)
+    :looping(chunk, _) if chunk > before.newest => @step is :looping(now, 0) and now == chunk - 1
+    else => self == before
+  }
+
+  match @step {
+    :building(_) | :finished => if @newest > 0 { @build_from(@newest - 1) }
+    :looping(chunk, _) => if chunk > @newest { @loop_on(chunk - 1) }
+    :rejoining(_) => {}
   }
 }
 
 // Takes a chunk away, or moves a loop the other way.
 pub fn Drill.step_later(edit self) {
-  if @step is :looping(chunk, _) {
-    if chunk + 1 < @chunks.size { @loop_on(chunk + 1) }
-  } else if @newest + 1 < @chunks.size {
-    @build_from(@newest + 1)
+  spec before = old self
+  claim match before.step {
+    :building(_) | :finished if before.newest + 1 < @chunks.size =>
+      @newest == before.newest + 1 and @step == :building(0)
+    :looping(chunk, _) if chunk + 1 < @chunks.size => @step is :looping(now, 0) and now == chunk + 1
+    else => self == before
+  }
+
+  match @step {
+    :building(_) | :finished => if @newest + 1 < @chunks.size { @build_from(@newest + 1) }
+    :looping(chunk, _) => if chunk + 1 < @chunks.size { @loop_on(chunk + 1) }
+    :rejoining(_) => {}
   }
 }
 
 fn Drill.loop_on(edit self, chunk: Size) {
   require @newest <= chunk < @chunks.size
+
+  if @step is :rejoining(_) {
+    (first, last) = chunks_in_pass(@step, @newest, @chunks.size, @unjoined)
+    @unjoined = (first, last)
+  }
 
   @restart_pass()
   @step = :looping(chunk, 0)
@@ -208,7 +288,8 @@ fn Drill.loop_on(edit self, chunk: Size) {
 }
 
 fn Drill.build_from(edit self, chunk: Size) {
-  require chunk < @chunks.size
+  require chunk < @chunks.size and @newest - 1 <= chunk <= @newest + 1
+  require @step is :building(_) | :finished
 
   @restart_pass()
   @step = :building(0)

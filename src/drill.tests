@@ -128,6 +128,55 @@ test "a loop can be moved to the chunk that was meant" {
   expect drill.play_pass() == "9-12 at 833"
 }
 
+test "no chunk can be added or removed until the rejoining pass has ended" {
+  var drill = drill_of(three_chunks)
+  drill.tick_until(4)
+  drill.mark_stumble()
+  while drill.step is not :rejoining(_) { drill.tick() }
+  while drill.step is :rejoining(_) {
+    before = drill
+    drill.step_earlier()
+    expect drill == before
+    drill.step_later()
+    expect drill == before
+    drill.tick()
+  }
+
+  drill.step_earlier()
+  expect drill.play_pass() == "0-12 at 500"
+}
+
+// Its chunks have five beats each.
+const five_chunks = "あいうえお かきくけこ さしすせそ たちつてと なにぬねの"
+
+fn Drill.stumble_while_rejoining(edit self, beat: Size) {
+  while @step is not :rejoining(_) { @tick() }
+  @tick_until(beat)
+  @mark_stumble()
+}
+
+test "a rejoining pass that a stumble cuts short is made up in the next one" {
+  var drill = drill_of(five_chunks)
+  for _ in 0..3 { drill.step_earlier() }
+  drill.tick_until(10)
+  drill.mark_stumble()
+  drill.stumble_while_rejoining(5)
+  expect drill.play_to_end()[2..5] == ["5-9 at 833", "5-19 at 625", "5-24 at 500"]
+}
+
+test "stumbles in a row all rejoin in one pass, and a later one starts afresh" {
+  var drill = drill_of(five_chunks)
+  for _ in 0..4 { drill.step_earlier() }
+  drill.tick_until(0)
+  drill.mark_stumble()
+  for beat in [5, 10] { drill.stumble_while_rejoining(beat) }
+  for _ in 0..3 { expect drill.play_pass() == "10-14 at 833" }
+  expect drill.play_pass() == "0-19 at 625"
+  drill.tick_until(20)
+  drill.mark_stumble()
+  expect drill.play_to_end()[3] == "15-24 at 625"
+}
+
 type Action = ticks(u8) | stumble | earlier | later | faster | slower
 
 test "whatever is pressed, no pass begins inside a word, and the whole phrase comes last" (

@@ -66,13 +66,10 @@ fn Practice.handle_keys(edit self) -> Exit? {
     if not @is_paused { @drill.restart_pass() }
   }
 
-  is_looping = @drill.step is :looping(_, _)
-  if ui.is_pressed(:left, help: if is_looping { "earlier" } else { "longer" }) {
-    @drill.step_earlier()
-  }
-
-  if ui.is_pressed(:right, help: if is_looping { "later" } else { "shorter" }) {
-    @drill.step_later()
+  match @drill.step {
+    :building(_) | :finished => @handle_left_and_right("longer", "shorter")
+    :looping(_, _) => @handle_left_and_right("earlier", "later")
+    :rejoining(_) => {}  // The drill would ignore them, so the help doesn't offer them.
   }
 
   if ui.is_pressed(:up, help: "faster") { @drill.change_tempo(tempo.tempo_step) }
@@ -80,6 +77,11 @@ fn Practice.handle_keys(edit self) -> Exit? {
   if (@drill.marker, @drill.step, @drill.newest) != before { @restarts += 1 }
 
   if ui.is_pressed(:escape, help: "back") { :to_list } else { none }
+}
+
+fn Practice.handle_left_and_right(edit self, left_help: Str, right_help: Str) {
+  if ui.is_pressed(:left, help: left_help) { @drill.step_earlier() }
+  if ui.is_pressed(:right, help: right_help) { @drill.step_later() }
 }
 
 fn Practice.color(self) -> Color {

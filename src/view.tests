@@ -102,6 +102,19 @@ test "a stumble slows every beat of its chunk alike, and then it rejoins" {
   expect learner.watch_pass() == "chu:375 u:375 bu:375 o:375 ku:375 da:375 sa:375 i:375"
 }
 
+test "Left and Right don't skip the rejoining pass" {
+  var learner = Learner.new(`きょう1+は けつあつ+を はかりま\す`)
+  _ = learner.press("\r" + left + " ")
+  while not learner.screen().contains("Now join it up again") { _ = learner.wait_a_beat() }
+  screen = learner.press(each(left, right))
+  expect screen.contains("Now join it up again")
+  expect not screen.contains("longer") and not screen.contains("shorter")
+  expect learner.watch_pass()
+    == "ke:468 tsu:468 a:468 tsu:468 o:468 ha:468 ka:468 ri:468 ma:468 su:468"
+  expect learner.screen().contains("Say the last 2 of 3 chunks (1/2)")
+  expect learner.press(left).contains("Say the whole phrase (1/2)")
+}
+
 test "a key that starts a count-in gives its first beat in full" {
   var learner = Learner.new(ward)
   _ = learner.press("\r")
