@@ -49,6 +49,10 @@ pub type Drill {
   // No key changes where the phrase is divided.
   claim every method { @chunks == old @chunks }
 
+  // A key either leaves the pass alone or counts it in afresh, so no pass changes speed partway.
+  claim every method except [tick, enter_chunk] { self == old self or @marker == :counting(3) }
+  claim every method except [change_tempo] { @tempo == old @tempo }
+
   // Chunks come and go one at a time, and never between a stumble and the end of its rejoining.
   claim every method { old @newest - 1 <= @newest <= old @newest + 1 }
   claim every method {
@@ -101,7 +105,7 @@ fn chunks_in_pass(step: Step, newest: Size, count: Size, unjoined: (Size, Size)?
 pub fn Drill.new(phrase: Phrase, tempo: Tempo) -> Drill {
   // Practice begins with the last chunk alone.
   claim result.chunks == chunks.split(phrase.beats) and result.newest == result.chunks.size - 1
-  claim result.step == :building(0) and result.marker == :counting(3)
+  claim result.step == :building(0) and result.marker == :counting(3) and result.tempo == tempo
 
   spans = chunks.split(phrase.beats)
   Drill { chunks: spans, newest: spans.size - 1, tempo, spoken: spans.size - 1 }
@@ -187,6 +191,9 @@ pub fn Drill.tick(edit self) {
 
   claim if before.step is :rejoining(_) and ends_pass { @step == :building(0) }
   claim if not ends_pass { @step == before.step }
+
+  // A stumble that's marked during a count-in is for the chunk that was just said.
+  claim if @marker is :counting(_) { @spoken == before.spoken }
 
   (first, last) = chunks_in_pass(@step, @newest, @chunks.size, @unjoined)
   match @marker {
@@ -301,6 +308,9 @@ fn Drill.build_from(edit self, chunk: Size) {
 pub fn Drill.change_tempo(edit self, change: i16) {
   // The pass starts again, so that it's never partly at one speed and partly at another.
   claim if @tempo != old @tempo { @marker is :counting(_) }
+
+  spec asked = old @tempo + Int(change)
+  claim @tempo == if 60 <= asked <= 480 { asked } else { old @tempo }
 
   @tempo = Tempo.of(@tempo + Int(change)) else return
   @restart_pass()

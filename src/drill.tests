@@ -204,3 +204,53 @@ test "whatever is pressed, no pass begins inside a word, and the whole phrase co
     expect last == "0-{phrase.beats.size - 1} at {60_000 / drill.tempo}"
   }
 }
+
+// Follows a drill by ear. It knows the beats that were played and their speed, but not the steps.
+type Listener {
+  heard: List<Size> = [],
+  slow_passes: Size = 0,
+  // The chunks that have been looped, and not yet heard with their neighbors.
+  waiting: List<Size> = [],
+}
+
+// The drill is of `five_chunks`.
+fn Listener.hear_a_beat(edit self, edit drill: Drill) {
+  (length, newest) = (drill.beat_ms(), drill.newest)
+  if drill.marker is :on_beat(beat) { @heard.push(beat) } else { @heard.clear() }
+  drill.tick()
+  if @heard.is_empty() or drill.marker is :on_beat(_) { return }
+
+  (first, last) = (@heard[0] / 5, @heard[@heard.size - 1] / 5)
+  expect @heard == List.filled_by((last + 1 - first) * 5, i => first * 5 + i)
+  @slow_passes = if length == 833 { @slow_passes + 1 } else { 0 }
+  if @slow_passes == 3 { @waiting.push(first) }
+  if length == 500 { expect @waiting.is_empty() }
+  if length == 625 {
+    @waiting.retain(chunk => first > max(chunk - 1, newest) or last < min(chunk + 1, 4))
+  }
+}
+
+type Press = space | left | right | enter
+
+test "whatever is pressed, a looped chunk is heard with its neighbors before the phrase grows" (
+  presses: List<(Press, u8)>,
+) {
+  var drill = drill_of(five_chunks), listener = Listener {}
+  for _ in 0..3 { drill.step_earlier() }
+  for (press, beats) in presses {
+    before = drill
+    match press {
+      :space => drill.mark_stumble()
+      :left => drill.step_earlier()
+      :right => drill.step_later()
+      :enter => drill.restart_pass()
+    }
+
+    if drill.newest != before.newest { expect listener.waiting.is_empty() }
+    if press is not :enter and drill != before { listener.slow_passes = 0 }
+    for _ in 0..beats % 48 { listener.hear_a_beat(edit drill) }
+  }
+
+  while drill.step is not :finished { listener.hear_a_beat(edit drill) }
+  expect listener.waiting.is_empty()
+}

@@ -124,6 +124,33 @@ test "a key that starts a count-in gives its first beat in full" {
   expect learner.press(right).contains("Say the last 1 of 2 chunks")
 }
 
+test "a key that does nothing neither stretches a beat nor cuts it short" {
+  // The phrase is one chunk, so Left and Right have nothing to do in any pass.
+  var learner = Learner.new("はい1")
+  key = each(left, right, "x")
+  _ = learner.press("\r ")
+  for length in [625ms, 625ms, 625ms, 468ms, 375ms, 375ms] {
+    // A pass is three beats of counting in, and two of speech.
+    for _ in 0..5 {
+      learner.session.advance(100ms)
+      _ = learner.press(key)
+      expect learner.wait_a_beat() == length - 100ms
+    }
+  }
+
+  expect learner.screen().contains("よくできました")
+}
+
+test "a change of tempo in the middle of a loop leaves its beats equal" {
+  var learner = Learner.new("チューブ1")
+  _ = learner.press("\r ")
+  while learner.marked_letters() != some("u") { _ = learner.wait_a_beat() }
+  learner.session.advance(100ms)
+  _ = learner.press(up + up)
+  for _ in 0..3 { expect learner.watch_pass() == "chu:500 u:500 bu:500" }
+  expect learner.watch_pass() == "chu:375 u:375 bu:375"
+}
+
 test "a pause holds the marker, and the pass is counted in again" {
   var learner = Learner.new("はい1")
   _ = learner.press("\r")
