@@ -2,7 +2,7 @@ import ./phrase { Phrase }
 
 fn chunked(text: Str) -> List<Text> {
   beats = Phrase.read(text).beats
-  split(beats).map(chunk => beats[chunk.start..chunk.end].map(beat => beat.kana).join(""))
+  split(beats).map(chunk => beats[chunk.start..chunk.end].map(beat => beat.mora.text()).join(""))
 }
 
 test "a short phrase is one chunk" {

@@ -4,6 +4,8 @@
 pub data Mora { kana: Char, small: Char? = none }
 
 pub fn Mora.text(self) -> Text {
+  claim result.char_list() == written([self])
+
   if @small is some(small) { "{@kana}{small}" } else { "{@kana}" }
 }
 
@@ -14,12 +16,16 @@ pub data StraySmallKana { kana: Char }
 const small_kana = "ゃゅょャュョぁぃぅぇぉゎァィゥェォヮ".char_list()
 
 // The claims spell the rule out again, so that they don't rely on `small_kana`.
-spec fn shares_a_beat(kana: Char) -> Bool {
+pub spec fn shares_a_beat(kana: Char) -> Bool {
   kana is 'ゃ' | 'ゅ' | 'ょ' | 'ャ' | 'ュ' | 'ョ'
     or kana is 'ぁ' | 'ぃ' | 'ぅ' | 'ぇ' | 'ぉ' | 'ゎ' | 'ァ' | 'ィ' | 'ゥ' | 'ェ' | 'ォ' | 'ヮ'
 }
 
-spec fn written(morae: [Mora]) -> [Char] {
+pub spec fn is_one_beat(mora: Mora) -> Bool {
+  not shares_a_beat(mora.kana) and if mora.small is some(small) { shares_a_beat(small) }
+}
+
+pub spec fn written(morae: [Mora]) -> [Char] {
   morae.flat_map(mora => if mora.small is some(small) { [mora.kana, small] } else { [mora.kana] })
 }
 
@@ -29,9 +35,7 @@ pub fn divide(kana: [Char]) -> List<Mora> {
 
   // A small ya, yu or yo never begins a beat. Everything else does, including っ and ー.
   claim if succeeds {
-    every mora in result {
-      not shares_a_beat(mora.kana) and if mora.small is some(small) { shares_a_beat(small) }
-    }
+    every mora in result { is_one_beat(mora) }
   }
 
   claim succeeds == every i in 0..kana.size {

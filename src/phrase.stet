@@ -2,13 +2,16 @@
 //
 // Spaces separate words. A backslash follows a word's last high beat, or else the dictionary's
 // number follows the word, as in `ねつ2`. A plus joins a particle or an ending to its word.
+part proofs/phrase
+
 import unicode
 import ./latin
-import ./morae { Mora }
+import ./morae { Mora, is_one_beat, written }
+import ./notation { kana_in }
 import ./pitch { Drop, Pitch }
 
 pub data Beat {
-  kana: Text,
+  mora: Mora,
   letters: Text,
   pitch: Pitch,
   begins_word: Bool,
@@ -53,24 +56,51 @@ fn ends_word(char: Char) -> Bool {
   char.is_space() or char is '、' | '。' | ',' | '.' | '?' | '!'
 }
 
+spec fn morae_of(beats: [Beat]) -> [Mora] { beats.map(beat => beat.mora) }
+
+// The morae are all the kana that were typed, in order, and each is one beat.
+spec fn has_kana_of(found: [Mora], typed: [Char]) -> Bool {
+  written(found) == kana_in(typed) and every mora in found { is_one_beat(mora) }
+}
+
 pub fn Phrase.read(text: Str) -> Phrase {
-  var beats = List<Beat>()
+  spec typed = unicode.nfkc(text).char_list()
+  claim if succeeds { has_kana_of(morae_of(result.beats), typed) }
 
   // This turns half-width kana, full-width marks and detached voicing marks into the usual ones.
-  for word in unicode.split_where(unicode.nfkc(text), char => ends_word(char)) {
-    if not word.is_empty() { beats.append(read_word(word)) }
-  }
-
+  beats = read_words(unicode.nfkc(text).char_list())
   if beats.is_empty() { fail Problem.no_kana }
   Phrase { beats }
 }
 
+fn read_words(typed: [Char]) -> List<Beat> {
+  claim if succeeds { has_kana_of(morae_of(result), typed) }
+
+  var beats = List<Beat>()
+  words = typed.split_where(char => ends_word(char))
+  for index, word in words {
+    invariant written(morae_of(beats)) == words[..index].flat_map(part => kana_in(part))
+    invariant every beat in beats { is_one_beat(beat.mora) }
+
+    if not word.is_empty() { beats.append(Word.read(word).beats()) }
+  }
+
+  proof parts_keep_kana(typed, char => ends_word(char))
+  beats
+}
+
 // A word, as far as it has been read.
 type Word { morae: List<Mora> = [], drop: Drop? = none, particles: Set<Size> = Set() }
+  claim every mora in @morae { is_one_beat(mora) }
 
-fn read_word(text: Str) -> List<Beat> {
+fn Word.read(typed: [Char]) -> Word {
+  claim if succeeds { written(result.morae) == kana_in(typed) }
+
   var word = Word {}
-  for index, piece in text.split('+').list() {
+  pieces = typed.split_where(char => char == '+')
+  for index, piece in pieces {
+    invariant written(word.morae) == pieces[..index].flat_map(part => kana_in(part))
+
     if piece.is_empty() { fail Problem.stray_plus }
     start = word.morae.size
     word.add_piece(piece)
@@ -79,19 +109,26 @@ fn read_word(text: Str) -> List<Beat> {
     if is_lone_particle or latin.ends_in_wa(added) { word.particles.add(word.morae.size - 1) }
   }
 
-  word.beats()
+  proof parts_keep_kana(typed, char => char == '+')
+  word
 }
 
-fn Word.add_piece(edit self, piece: Str) {
-  start = @morae.size
-  var rest = piece
-  while not rest.is_empty() {
-    (kana, after_kana) = unicode.split_prefix_where(rest, char => is_kana(char))
-    @add_kana(kana)
-    if after_kana.is_empty() { return }
+fn Word.add_piece(edit self, piece: [Char]) {
+  claim if succeeds { written(@morae) == written(old @morae) + kana_in(piece) }
 
-    (mark, after_mark) = read_mark(after_kana)
-    if kana.is_empty() { fail Problem.stray_drop }
+  start = @morae.size
+  var at: Size = 0
+  while at < piece.size {
+    invariant at <= piece.size and written(@morae) == written(old @morae) + kana_in(piece[..at])
+
+    end = end_of_kana(piece, at)
+    @add_kana(piece[at..end])
+    prove kana_in(piece[at..end]) == piece[at..end]
+    prove piece[..end] == piece[..at] + piece[at..end]
+    if end == piece.size { return }
+
+    (mark, after_mark) = read_mark(piece, end)
+    if end == at { fail Problem.stray_drop }
     match mark {
       :here => @mark_drop(@morae.size)
       :numbered(0) => {}
@@ -99,28 +136,58 @@ fn Word.add_piece(edit self, piece: Str) {
       :numbered(_) => fail Problem.number_too_large
     }
 
-    rest = after_mark
+    prove kana_in(piece[end..after_mark]) == []
+    prove piece[..after_mark] == piece[..end] + piece[end..after_mark]
+    at = after_mark
   }
+}
+
+// Returns where the run of kana that begins at `start` ends.
+fn end_of_kana(piece: [Char], start: Size) -> Size {
+  require start <= piece.size
+  claim start <= result <= piece.size and every at in start..result { notation.is_kana(piece[at]) }
+  claim result == piece.size or not notation.is_kana(piece[result])
+
+  var end = start
+  while end < piece.size and is_kana(piece[end]) { end += 1 }
+  end
 }
 
 type Mark = here | numbered(Size)
 
-// Returns the mark that the text begins with, and what follows it. A number may be in brackets.
-fn read_mark(text: Str) -> (Mark, Str) {
-  (char, size) = text.decode_char(0) else panic("the text isn't empty")
-  if is_drop_mark(char) { return (:here, text[size..]) }
+// Returns the mark that begins at `start`, and where it ends. A number may be in brackets.
+fn read_mark(piece: [Char], start: Size) -> (Mark, Size) {
+  require start < piece.size
+  claim if succeeds {
+    start < result.1 <= piece.size
+      and every at in start..result.1 { not notation.is_kana(piece[at]) }
+  }
 
-  (opening, closing) = if char == '[' { ("[", "]") } else { ("", "") }
-  (digits, after_digits) = unicode.split_prefix_where(text[opening.size..], c => c.is_digit())
-  if digits.is_empty() { fail Problem.not_kana(char) }
-  rest = after_digits.strip_prefix(closing) else fail Problem.not_kana(char)
-  number = digits.to_int() else fail Problem.number_too_large
-  (:numbered(Size.of(number) else fail Problem.number_too_large), rest)
+  char = piece[start]
+  if is_drop_mark(char) { return (:here, start + 1) }
+
+  is_bracketed = char == '['
+  first = if is_bracketed { start + 1 } else { start }
+  var end = first
+  while end < piece.size and piece[end].is_digit() { end += 1 }
+  if end == first or (is_bracketed and piece.get(end) != some(']')) { fail Problem.not_kana(char) }
+  (:numbered(read_number(piece[first..end])), if is_bracketed { end + 1 } else { end })
+}
+
+fn read_number(digits: [Char]) -> Size {
+  var number: Size = 0
+  for digit in digits {
+    number = Size.of(number * 10 + Int(digit) - Int('0')) else fail Problem.number_too_large
+  }
+
+  number
 }
 
 // Each run of kana is divided by itself, so that a mark can't split a beat.
-fn Word.add_kana(edit self, kana: Str) {
-  divided = morae.divide(kana.char_list()) catch stray { fail Problem.stray_small_kana(stray.kana) }
+fn Word.add_kana(edit self, kana: [Char]) {
+  claim if succeeds { written(@morae) == written(old @morae) + kana }
+
+  divided = morae.divide(kana) catch stray { fail Problem.stray_small_kana(stray.kana) }
   @morae.append(divided)
 }
 
@@ -131,6 +198,7 @@ fn Word.mark_drop(edit self, drop: Drop) {
 
 fn Word.beats(self) -> List<Beat> {
   claim if succeeds { result.size == @morae.size }
+  claim if succeeds { morae_of(result) == @morae }
   claim if succeeds {
     result.map(beat => beat.pitch) == pitch.contour(@morae.size, @drop)
   }
@@ -149,7 +217,7 @@ fn Word.beats(self) -> List<Beat> {
   }
 
   List.filled_by(@morae.size, at => Beat {
-    kana: @morae[at].text(),
+    mora: @morae[at],
     letters: letters[at],
     pitch: pitches[at],
     begins_word: at == 0,

@@ -32,7 +32,7 @@ test "は and へ are particles only when they're joined on alone" {
 
 test "a greeting ends in wa" {
   expect spoken(each("こんにちは", "コンニチハ", "ｺﾝﾆﾁﾊ")) == "ko.N.NI.CHI.WA"
-  expect Phrase.read("こんにちは").beats.map(beat => beat.kana).join(" ") == "こ ん に ち は"
+  expect Phrase.read("こんにちは").beats.map(beat => beat.mora.text()).join(" ") == "こ ん に ち は"
   expect spoken(each("こんばんは[0]", "こんばんは5")) == "ko.N.BA.N.WA"
   expect spoken(`それで\は、はかりま\す`) == "so.RE.DE.wa ha.KA.RI.MA.su"
 }
@@ -122,7 +122,7 @@ test "the beats, words and drops that were written are the ones that are read" (
 
   if expected.is_empty() { return }
   beats = Phrase.read(text).beats
-  expect beats.map(beat => (beat.kana, beat.begins_word, beat.precedes_drop)) == expected
+  expect beats.map(beat => (beat.mora.text(), beat.begins_word, beat.precedes_drop)) == expected
 }
 
 // The pieces that README.md lists, with the letters that come before their last beat. They're

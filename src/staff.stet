@@ -121,7 +121,7 @@ fn draw_pitch(edit frame: Frame, column: Int, beats: [Beat], at: Size, style: St
 }
 
 fn draw_sound(edit frame: Frame, column: Int, beat: Beat, style: Style) {
-  frame.put(column + 1, kana_row, unicode.center(beat.kana, beat_width - 1), style)
+  frame.put(column + 1, kana_row, unicode.center(beat.mora.text(), beat_width - 1), style)
   frame.put(column + 1, letters_row, unicode.center(beat.letters, beat_width - 1), style)
 }
 
