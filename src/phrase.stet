@@ -7,7 +7,7 @@ part proofs/phrase
 import unicode
 import ./latin
 import ./morae { Mora, is_one_beat, written }
-import ./notation { kana_in }
+import ./notation { beat_count, first_beats, kana_in, words_in }
 import ./pitch { Drop, Pitch }
 
 pub data Beat {
@@ -67,6 +67,11 @@ pub fn Phrase.read(text: Str) -> Phrase {
   spec typed = unicode.nfkc(text).char_list()
   claim if succeeds { has_kana_of(morae_of(result.beats), typed) }
 
+  // A word begins at each typed word's first beat, and nowhere else.
+  claim if succeeds {
+    result.beats.map(beat => beat.begins_word) == first_beats(words_in(typed))
+  }
+
   // This turns half-width kana, full-width marks and detached voicing marks into the usual ones.
   beats = read_words(unicode.nfkc(text).char_list())
   if beats.is_empty() { fail Problem.no_kana }
@@ -75,12 +80,16 @@ pub fn Phrase.read(text: Str) -> Phrase {
 
 fn read_words(typed: [Char]) -> List<Beat> {
   claim if succeeds { has_kana_of(morae_of(result), typed) }
+  claim if succeeds {
+    result.map(beat => beat.begins_word) == first_beats(words_in(typed))
+  }
 
   var beats = List<Beat>()
   words = typed.split_where(char => ends_word(char))
   for index, word in words {
     invariant written(morae_of(beats)) == words[..index].flat_map(part => kana_in(part))
     invariant every beat in beats { is_one_beat(beat.mora) }
+    invariant beats.map(beat => beat.begins_word) == first_beats(words[..index])
 
     if not word.is_empty() { beats.append(Word.read(word).beats()) }
   }
@@ -95,6 +104,7 @@ type Word { morae: List<Mora> = [], drop: Drop? = none, particles: Set<Size> = S
 
 fn Word.read(typed: [Char]) -> Word {
   claim if succeeds { written(result.morae) == kana_in(typed) }
+  claim if succeeds { result.morae.size == beat_count(typed) }
 
   var word = Word {}
   pieces = typed.split_where(char => char == '+')
@@ -110,6 +120,7 @@ fn Word.read(typed: [Char]) -> Word {
   }
 
   proof parts_keep_kana(typed, char => char == '+')
+  proof one_mora_per_beat(word.morae, typed)
   word
 }
 

@@ -12,3 +12,21 @@ proof fn parts_keep_kana(typed: [Char], is_separator: fn(Char) -> Bool) {
     prove typed == typed[..end] + [typed[end]] + typed[end + 1..]
   }
 }
+
+proof fn one_mora_per_beat(found: [Mora], typed: [Char]) {
+  require has_kana_of(found, typed)
+  claim found.size == beat_count(typed)
+
+  one_full_kana_per_mora(found)
+  prove kana_in(typed).count(char => not morae.shares_a_beat(char)) == beat_count(typed)
+}
+
+proof fn one_full_kana_per_mora(found: [Mora]) {
+  require every mora in found { is_one_beat(mora) }
+  claim written(found).count(char => not morae.shares_a_beat(char)) == found.size
+
+  if found.last() is some(last) {
+    one_full_kana_per_mora(found[..found.size - 1])
+    prove written(found) == written(found[..found.size - 1]) + written([last])
+  }
+}
