@@ -23,3 +23,60 @@ pub spec fn words_in(typed: [Char]) -> List<List<Char>> {
 pub spec fn first_beats(words: [List<Char>]) -> [Bool] {
   words.flat_map(word => range_list(0, beat_count(word)).map(at => at == 0))
 }
+
+pub spec fn pieces_in(word: [Char]) -> List<List<Char>> { word.split_where(char => char == '+') }
+
+pub spec fn is_drop_mark(char: Char) -> Bool { char is '\\' | 'ꜜ' | '↓' | '¥' | '\'' | '’' }
+
+pub spec fn has_digit_at(piece: [Char], at: Int) -> Bool { piece.get(at) is some('0'..='9') }
+
+pub spec fn end_of_digits(piece: [Char], start: Int) -> Int {
+  decreases piece.size - start
+  claim start <= result <= max(start, piece.size) and not has_digit_at(piece, result)
+  claim every at in start..result { has_digit_at(piece, at) }
+
+  if has_digit_at(piece, start) { end_of_digits(piece, start + 1) } else { start }
+}
+
+pub spec fn value_of(digits: [Char]) -> Int {
+  last = digits.last() else return 0
+  10 * value_of(digits[..digits.size - 1]) + Int(last) - Int('0')
+}
+
+// The number whose first digit is at `at`, if there's one.
+pub spec fn number_at(piece: [Char], at: Int) -> Int? {
+  if not has_digit_at(piece, at) or has_digit_at(piece, at - 1) { return none }
+  value_of(piece[at..end_of_digits(piece, at)])
+}
+
+// The drop that's typed at `at`, if any, counted in beats from the start of the word. The word has
+// `earlier_beats` before this piece. A 0 means that there's no drop.
+pub spec fn drop_at(piece: [Char], at: Int, earlier_beats: Int) -> [Int] {
+  if piece.get(at) is some(char) and is_drop_mark(char) {
+    [earlier_beats + beat_count(piece[..at])]
+  } else if number_at(piece, at) is some(number) and number != 0 {
+    [earlier_beats + number]
+  } else {
+    []
+  }
+}
+
+// The drops that are typed in a piece's first `end` characters.
+pub spec fn drops_up_to(piece: [Char], end: Int, earlier_beats: Int) -> [Int] {
+  if end <= 0 { return [] }
+  drops_up_to(piece, end - 1, earlier_beats) + drop_at(piece, end - 1, earlier_beats)
+}
+
+// All the drops that are typed in a word's pieces.
+pub spec fn drops_in(pieces: [List<Char>]) -> [Int] {
+  last = pieces.last() else return []
+  earlier = pieces[..pieces.size - 1]
+  drops_in(earlier) + drops_up_to(last, last.size, earlier.sum(piece => beat_count(piece)))
+}
+
+// For each beat of these words, whether a drop was typed for it.
+pub spec fn marked_beats(words: [List<Char>]) -> [Bool] {
+  words.flat_map(word => {
+    range_list(0, beat_count(word)).map(at => drops_in(pieces_in(word)).has(at + 1))
+  })
+}

@@ -7,7 +7,10 @@ part proofs/phrase
 import unicode
 import ./latin
 import ./morae { Mora, is_one_beat, written }
-import ./notation { beat_count, first_beats, kana_in, words_in }
+import ./notation {
+  beat_count, drop_at, drops_in, drops_up_to, first_beats, kana_in, marked_beats, pieces_in,
+  words_in,
+}
 import ./pitch { Drop, Pitch }
 
 pub data Beat {
@@ -72,6 +75,11 @@ pub fn Phrase.read(text: Str) -> Phrase {
     result.beats.map(beat => beat.begins_word) == first_beats(words_in(typed))
   }
 
+  // A drop follows each beat that one was typed for, by a mark or a number, and no other beat.
+  claim if succeeds {
+    result.beats.map(beat => beat.precedes_drop) == marked_beats(words_in(typed))
+  }
+
   // This turns half-width kana, full-width marks and detached voicing marks into the usual ones.
   beats = read_words(unicode.nfkc(text).char_list())
   if beats.is_empty() { fail Problem.no_kana }
@@ -84,12 +92,17 @@ fn read_words(typed: [Char]) -> List<Beat> {
     result.map(beat => beat.begins_word) == first_beats(words_in(typed))
   }
 
+  claim if succeeds {
+    result.map(beat => beat.precedes_drop) == marked_beats(words_in(typed))
+  }
+
   var beats = List<Beat>()
   words = typed.split_where(char => ends_word(char))
   for index, word in words {
     invariant written(morae_of(beats)) == words[..index].flat_map(part => kana_in(part))
     invariant every beat in beats { is_one_beat(beat.mora) }
     invariant beats.map(beat => beat.begins_word) == first_beats(words[..index])
+    invariant beats.map(beat => beat.precedes_drop) == marked_beats(words[..index])
 
     if not word.is_empty() { beats.append(Word.read(word).beats()) }
   }
@@ -101,15 +114,23 @@ fn read_words(typed: [Char]) -> List<Beat> {
 // A word, as far as it has been read.
 type Word { morae: List<Mora> = [], drop: Drop? = none, particles: Set<Size> = Set() }
   claim every mora in @morae { is_one_beat(mora) }
+  claim if @drop is some(drop) { drop <= @morae.size }
+
+spec fn Word.drops(self) -> [Int] {
+  if @drop is some(drop) { [drop] } else { [] }
+}
 
 fn Word.read(typed: [Char]) -> Word {
   claim if succeeds { written(result.morae) == kana_in(typed) }
   claim if succeeds { result.morae.size == beat_count(typed) }
+  claim if succeeds { result.drops() == drops_in(pieces_in(typed)) }
 
   var word = Word {}
   pieces = typed.split_where(char => char == '+')
   for index, piece in pieces {
     invariant written(word.morae) == pieces[..index].flat_map(part => kana_in(part))
+    invariant word.morae.size == pieces[..index].sum(part => beat_count(part))
+    invariant word.drops() == drops_in(pieces[..index])
 
     if piece.is_empty() { fail Problem.stray_plus }
     start = word.morae.size
@@ -126,16 +147,21 @@ fn Word.read(typed: [Char]) -> Word {
 
 fn Word.add_piece(edit self, piece: [Char]) {
   claim if succeeds { written(@morae) == written(old @morae) + kana_in(piece) }
+  claim if succeeds { @morae.size == old @morae.size + beat_count(piece) }
+  claim if succeeds {
+    @drops() == (old self).drops() + drops_up_to(piece, piece.size, old @morae.size)
+  }
 
   start = @morae.size
   var at: Size = 0
   while at < piece.size {
     invariant at <= piece.size and written(@morae) == written(old @morae) + kana_in(piece[..at])
+    invariant @morae.size == start + beat_count(piece[..at])
+    invariant @drops() == (old self).drops() + drops_up_to(piece, at, start)
 
     end = end_of_kana(piece, at)
     @add_kana(piece[at..end])
-    prove kana_in(piece[at..end]) == piece[at..end]
-    prove piece[..end] == piece[..at] + piece[at..end]
+    proof past_kana(piece, at, end, start)
     if end == piece.size { return }
 
     (mark, after_mark) = read_mark(piece, end)
@@ -147,8 +173,7 @@ fn Word.add_piece(edit self, piece: [Char]) {
       :numbered(_) => fail Problem.number_too_large
     }
 
-    prove kana_in(piece[end..after_mark]) == []
-    prove piece[..after_mark] == piece[..end] + piece[end..after_mark]
+    proof past_mark(piece, end, after_mark, start)
     at = after_mark
   }
 }
@@ -169,9 +194,17 @@ type Mark = here | numbered(Size)
 // Returns the mark that begins at `start`, and where it ends. A number may be in brackets.
 fn read_mark(piece: [Char], start: Size) -> (Mark, Size) {
   require start < piece.size
+  claim if succeeds { is_one_mark(piece, start, result.1) }
   claim if succeeds {
-    start < result.1 <= piece.size
-      and every at in start..result.1 { not notation.is_kana(piece[at]) }
+    match result.0 {
+      :here => notation.is_drop_mark(piece[start])
+      :numbered(number) => not notation.is_drop_mark(piece[start])
+        and number == notation.value_of(
+          piece[
+            past_bracket(piece, start)..notation.end_of_digits(piece, past_bracket(piece, start))
+          ]
+        )
+    }
   }
 
   char = piece[start]
@@ -186,8 +219,12 @@ fn read_mark(piece: [Char], start: Size) -> (Mark, Size) {
 }
 
 fn read_number(digits: [Char]) -> Size {
+  claim if succeeds { result == notation.value_of(digits) }
+
   var number: Size = 0
-  for digit in digits {
+  for at, digit in digits {
+    invariant number == notation.value_of(digits[..at])
+
     number = Size.of(number * 10 + Int(digit) - Int('0')) else fail Problem.number_too_large
   }
 
@@ -197,12 +234,18 @@ fn read_number(digits: [Char]) -> Size {
 // Each run of kana is divided by itself, so that a mark can't split a beat.
 fn Word.add_kana(edit self, kana: [Char]) {
   claim if succeeds { written(@morae) == written(old @morae) + kana }
+  claim if succeeds {
+    @morae.size == old @morae.size + kana.count(char => not morae.shares_a_beat(char))
+  }
 
   divided = morae.divide(kana) catch stray { fail Problem.stray_small_kana(stray.kana) }
+  proof one_full_kana_per_mora(divided)
   @morae.append(divided)
 }
 
 fn Word.mark_drop(edit self, drop: Drop) {
+  require drop <= @morae.size
+
   if @drop is not none { fail Problem.two_drops }
   @drop = drop
 }
@@ -217,6 +260,10 @@ fn Word.beats(self) -> List<Beat> {
   // Chunks begin only at beats that have this flag.
   claim if succeeds {
     every i in 0..result.size { result[i].begins_word == (i == 0) }
+  }
+
+  claim if succeeds {
+    every i in 0..result.size { result[i].precedes_drop == @drops().has(i + 1) }
   }
 
   pitches = pitch.contour(@morae.size, @drop)
