@@ -23,6 +23,20 @@ pub data Beat {
 }
 
 pub type Phrase { pub readonly beats: List<Beat> } where beats.size > 0 and beats[0].begins_word
+  claim every at in 0..@beats.size { has_right_pitch(@beats, at) }
+
+spec fn has_right_pitch(beats: [Beat], at: Int) -> Bool {
+  beat = beats.get(at) else return false
+  is_high = beat.pitch is :high
+
+  // A drop is always from a high beat, and a word starts high only if it drops at once.
+  if beat.precedes_drop and not is_high { return false }
+  if beat.begins_word { return is_high == beat.precedes_drop }
+
+  // The pitch falls at the drop and nowhere else, and rises only from a word's low first beat.
+  previous = beats.get(at - 1) else return false
+  is_high == if previous.pitch is :high { not previous.precedes_drop } else { previous.begins_word }
+}
 
 pub type Problem =
   | no_kana
@@ -96,6 +110,10 @@ fn read_words(typed: [Char]) -> List<Beat> {
     result.map(beat => beat.precedes_drop) == marked_beats(words_in(typed))
   }
 
+  claim if succeeds {
+    every at in 0..result.size { has_right_pitch(result, at) }
+  }
+
   var beats = List<Beat>()
   words = typed.split_where(char => ends_word(char))
   for index, word in words {
@@ -103,6 +121,7 @@ fn read_words(typed: [Char]) -> List<Beat> {
     invariant every beat in beats { is_one_beat(beat.mora) }
     invariant beats.map(beat => beat.begins_word) == first_beats(words[..index])
     invariant beats.map(beat => beat.precedes_drop) == marked_beats(words[..index])
+    invariant every at in 0..beats.size { has_right_pitch(beats, at) }
 
     if not word.is_empty() { beats.append(Word.read(word).beats()) }
   }

@@ -60,3 +60,42 @@ test "the marker is in sight at any size that has room for a beat" (
 test "a screen with no room is left blank" {
   expect not drawn(long_phrase, (each(0, 1, 5), each(0, 1, 6))).any(line => line.contains("○"))
 }
+
+// Reads a drawing back as it would be typed, with a backslash wherever the line or an arrow falls.
+fn retyped(lines: [Text]) -> Text {
+  var text = ""
+  for rows in lines.chunks(line_height + line_gap) {
+    (high, low) = (rows[high_row].char_list(), rows[low_row].char_list())
+    for at, kana in rows[kana_row].words().list() {
+      column = margin + at * beat_width
+      if high[column] == '·' and low[column] == '·' { text.add(" ") }
+      if high[column] == '╮' { text.add(`\`) }
+      text.add(kana)
+      if high[column + 4] == '╮' { text.add(`\`) }
+    }
+  }
+
+  text.trim()
+}
+
+type Picks = List<u8> where 1 <= it.size <= 12
+type Words = List<(Picks, u8)> where 1 <= it.size <= 5
+
+test "the drawing has the kana, words and drops that were typed, however its lines break" (
+  words: Words,
+  columns: u8,
+) {
+  sounds = ["き", "きょ", "シャ", "っ", "ん", "ティ", "あ"]
+  var marked = List<Text>(), numbered = List<Text>()
+  for (picks, choice) in words {
+    var kana = picks.map(pick => sounds[pick % sounds.size])
+    drop = choice % (picks.size + 1)
+    numbered.push("{kana.join("")}{drop}")
+    if drop > 0 { kana.insert(drop, `\`) }
+    marked.push(kana.join(""))
+  }
+
+  for typed in [marked, numbered] {
+    expect retyped(drawn(typed.join(" "), (10 + columns % 80, 420))) == marked.join(" ")
+  }
+}
