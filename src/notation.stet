@@ -80,3 +80,39 @@ pub spec fn marked_beats(words: [List<Char>]) -> [Bool] {
     range_list(0, beat_count(word)).map(at => drops_in(pieces_in(word)).has(at + 1))
   })
 }
+
+// Whether the character at `at` may stand where it does.
+pub spec fn is_in_place(piece: [Char], at: Int) -> Bool {
+  char = piece.get(at) else return false
+  if begins_beat(char) { return true }
+
+  previous = piece.get(at - 1) else return false
+  if shares_a_beat(char) { return begins_beat(previous) }
+  if is_drop_mark(char) { return is_kana(previous) }
+  if number_at(piece, at) is some(number) {
+    return (is_kana(previous) or previous == '[') and number <= beat_count(piece[..at])
+  }
+
+  match char {
+    '[' => is_kana(previous)
+      and has_digit_at(piece, at + 1)
+      and piece.get(end_of_digits(piece, at + 1)) == ']'
+    ']' => any opening in 0..at {
+      piece[opening] == '[' and end_of_digits(piece, opening + 1) == at
+    }
+    else => has_digit_at(piece, at)
+  }
+}
+
+pub spec fn is_valid_piece(piece: [Char]) -> Bool {
+  piece.size > 0 and every at in 0..piece.size { is_in_place(piece, at) }
+}
+
+pub spec fn is_valid_word(word: [Char]) -> Bool {
+  pieces = pieces_in(word)
+  drops_in(pieces).size <= 1 and every piece in pieces { is_valid_piece(piece) }
+}
+
+pub spec fn has_valid_words(typed: [Char]) -> Bool {
+  every word in words_in(typed) { word.size == 0 or is_valid_word(word) }
+}

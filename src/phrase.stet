@@ -73,6 +73,10 @@ fn ends_word(char: Char) -> Bool {
   char.is_space() or char is '、' | '。' | ',' | '.' | '?' | '!'
 }
 
+spec fn is_about_sound(problem: Problem) -> Bool {
+  problem is :unknown_sound(_) | :nothing_to_lengthen
+}
+
 spec fn morae_of(beats: [Beat]) -> [Mora] { beats.map(beat => beat.mora) }
 
 // The morae are all the kana that were typed, in order, and each is one beat.
@@ -94,6 +98,11 @@ pub fn Phrase.read(text: Str) -> Phrase {
     result.beats.map(beat => beat.precedes_drop) == marked_beats(words_in(typed))
   }
 
+  // A mistake in the notation is always refused, and nothing else is, except for its sounds.
+  spec is_valid = notation.has_valid_words(typed) and kana_in(typed).size > 0
+  claim if succeeds { is_valid }
+  claim if fails problem { not is_valid or is_about_sound(problem) }
+
   // This turns half-width kana, full-width marks and detached voicing marks into the usual ones.
   beats = read_words(unicode.nfkc(text).char_list())
   if beats.is_empty() { fail Problem.no_kana }
@@ -114,6 +123,11 @@ fn read_words(typed: [Char]) -> List<Beat> {
     every at in 0..result.size { has_right_pitch(result, at) }
   }
 
+  claim if succeeds { notation.has_valid_words(typed) }
+  claim if fails problem {
+    not notation.has_valid_words(typed) or is_about_sound(problem)
+  }
+
   var beats = List<Beat>()
   words = typed.split_where(char => ends_word(char))
   for index, word in words {
@@ -121,6 +135,7 @@ fn read_words(typed: [Char]) -> List<Beat> {
     invariant every beat in beats { is_one_beat(beat.mora) }
     invariant beats.map(beat => beat.begins_word) == first_beats(words[..index])
     invariant beats.map(beat => beat.precedes_drop) == marked_beats(words[..index])
+    invariant every done in words[..index] { done.size == 0 or notation.is_valid_word(done) }
     invariant every at in 0..beats.size { has_right_pitch(beats, at) }
 
     if not word.is_empty() { beats.append(Word.read(word).beats()) }
@@ -143,6 +158,7 @@ fn Word.read(typed: [Char]) -> Word {
   claim if succeeds { written(result.morae) == kana_in(typed) }
   claim if succeeds { result.morae.size == beat_count(typed) }
   claim if succeeds { result.drops() == drops_in(pieces_in(typed)) }
+  claim succeeds == notation.is_valid_word(typed)
 
   var word = Word {}
   pieces = typed.split_where(char => char == '+')
@@ -150,6 +166,9 @@ fn Word.read(typed: [Char]) -> Word {
     invariant written(word.morae) == pieces[..index].flat_map(part => kana_in(part))
     invariant word.morae.size == pieces[..index].sum(part => beat_count(part))
     invariant word.drops() == drops_in(pieces[..index])
+    invariant every done in pieces[..index] { notation.is_valid_piece(done) }
+
+    proof pieces_only_add_drops(pieces, index + 1)
 
     if piece.is_empty() { fail Problem.stray_plus }
     start = word.morae.size
@@ -165,6 +184,10 @@ fn Word.read(typed: [Char]) -> Word {
 }
 
 fn Word.add_piece(edit self, piece: [Char]) {
+  require piece.size > 0
+  claim succeeds
+    == (notation.is_valid_piece(piece)
+      and (old self).drops().size + drops_up_to(piece, piece.size, old @morae.size).size <= 1)
   claim if succeeds { written(@morae) == written(old @morae) + kana_in(piece) }
   claim if succeeds { @morae.size == old @morae.size + beat_count(piece) }
   claim if succeeds {
@@ -177,14 +200,20 @@ fn Word.add_piece(edit self, piece: [Char]) {
     invariant at <= piece.size and written(@morae) == written(old @morae) + kana_in(piece[..at])
     invariant @morae.size == start + beat_count(piece[..at])
     invariant @drops() == (old self).drops() + drops_up_to(piece, at, start)
+    invariant every done in 0..at { notation.is_in_place(piece, done) }
+    invariant needs_a_beat(piece, at)
 
     end = end_of_kana(piece, at)
+    proof kana_in_place(piece, at, end)
     @add_kana(piece[at..end])
     proof past_kana(piece, at, end, start)
     if end == piece.size { return }
 
     (mark, after_mark) = read_mark(piece, end)
     if end == at { fail Problem.stray_drop }
+    proof past_mark(piece, end, after_mark, start)
+    proof mark_in_place(piece, end, after_mark)
+    proof characters_only_add_drops(piece, after_mark, piece.size, start)
     match mark {
       :here => @mark_drop(@morae.size)
       :numbered(0) => {}
@@ -192,7 +221,6 @@ fn Word.add_piece(edit self, piece: [Char]) {
       :numbered(_) => fail Problem.number_too_large
     }
 
-    proof past_mark(piece, end, after_mark, start)
     at = after_mark
   }
 }
@@ -226,6 +254,13 @@ fn read_mark(piece: [Char], start: Size) -> (Mark, Size) {
     }
   }
 
+  claim if fails {
+    not notation.is_in_place(piece, start)
+      or not notation.is_in_place(piece, past_bracket(piece, start))
+      or notation.is_kana(piece[start])
+      or piece.get(start - 1) is some('[' | '0'..='9')
+  }
+
   char = piece[start]
   if is_drop_mark(char) { return (:here, start + 1) }
 
@@ -238,11 +273,18 @@ fn read_mark(piece: [Char], start: Size) -> (Mark, Size) {
 }
 
 fn read_number(digits: [Char]) -> Size {
-  claim if succeeds { result == notation.value_of(digits) }
+  require every digit in digits { digit.is_digit() }
+  claim if succeeds {
+    result == notation.value_of(digits)
+  } else {
+    notation.value_of(digits) > 1 << 56
+  }
 
   var number: Size = 0
   for at, digit in digits {
     invariant number == notation.value_of(digits[..at])
+
+    proof digits_only_add_value(digits, at + 1)
 
     number = Size.of(number * 10 + Int(digit) - Int('0')) else fail Problem.number_too_large
   }
@@ -253,6 +295,7 @@ fn read_number(digits: [Char]) -> Size {
 // Each run of kana is divided by itself, so that a mark can't split a beat.
 fn Word.add_kana(edit self, kana: [Char]) {
   claim if succeeds { written(@morae) == written(old @morae) + kana }
+  claim succeeds == has_no_stray_small_kana(kana)
   claim if succeeds {
     @morae.size == old @morae.size + kana.count(char => not morae.shares_a_beat(char))
   }
@@ -284,6 +327,8 @@ fn Word.beats(self) -> List<Beat> {
   claim if succeeds {
     every i in 0..result.size { result[i].precedes_drop == @drops().has(i + 1) }
   }
+
+  claim if fails problem { is_about_sound(problem) }
 
   pitches = pitch.contour(@morae.size, @drop)
   letters = latin.spell(@morae, at => @particles.has(at)) catch e {

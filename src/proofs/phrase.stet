@@ -89,3 +89,68 @@ proof fn past_no_drops(piece: [Char], start: Int, end: Int, earlier_beats: Int) 
 
   if start < end { past_no_drops(piece, start, end - 1, earlier_beats) }
 }
+
+proof fn pieces_only_add_drops(pieces: [List<Char>], count: Int) {
+  decreases pieces.size
+  require 0 <= count <= pieces.size
+  claim drops_in(pieces[..count]).size <= drops_in(pieces).size
+
+  if count < pieces.size { pieces_only_add_drops(pieces[..pieces.size - 1], count) }
+}
+
+proof fn characters_only_add_drops(piece: [Char], start: Int, end: Int, earlier_beats: Int) {
+  decreases end - start
+  require 0 <= start <= end
+  claim drops_up_to(piece, start, earlier_beats).size <= drops_up_to(piece, end, earlier_beats).size
+
+  if start < end {
+    characters_only_add_drops(piece, start, end - 1, earlier_beats)
+  }
+}
+
+proof fn digits_only_add_value(digits: [Char], count: Int) {
+  decreases digits.size
+  require 0 <= count <= digits.size, every digit in digits { digit is '0'..='9' }
+  claim 0 <= notation.value_of(digits[..count]) <= notation.value_of(digits)
+
+  if digits.size > 0 {
+    digits_only_add_value(digits[..digits.size - 1], min(count, digits.size - 1))
+  }
+}
+
+// At the start of a piece and after a mark, only the start of a beat is in place.
+spec fn needs_a_beat(piece: [Char], at: Int) -> Bool {
+  if piece.get(at) is some(char) and notation.is_in_place(piece, at) { notation.begins_beat(char) }
+}
+
+spec fn has_no_stray_small_kana(kana: [Char]) -> Bool {
+  every i in 0..kana.size {
+    if morae.shares_a_beat(kana[i]) { i > 0 and not morae.shares_a_beat(kana[i - 1]) }
+  }
+}
+
+proof fn kana_in_place(piece: [Char], start: Int, end: Int) {
+  require 0 <= start <= end <= piece.size, every at in start..end { notation.is_kana(piece[at]) }
+  require needs_a_beat(piece, start)
+  claim has_no_stray_small_kana(piece[start..end])
+    == every at in start..end { notation.is_in_place(piece, at) }
+
+  run = piece[start..end]
+  prove every i in 0..run.size {
+    notation.is_in_place(piece, start + i)
+      == if morae.shares_a_beat(run[i]) { i > 0 and not morae.shares_a_beat(run[i - 1]) }
+  }
+
+  prove every at in start..end { piece[at] == run[at - start] }
+}
+
+// A mark that follows a kana is in place, unless it's a number that's too large.
+proof fn mark_in_place(piece: [Char], start: Int, end: Int) {
+  require is_one_mark(piece, start, end), start > 0, notation.is_kana(piece[start - 1])
+
+  spec first = past_bracket(piece, start)
+  claim every at in start..end { at == first or notation.is_in_place(piece, at) }
+  claim notation.is_in_place(piece, first)
+    == if notation.number_at(piece, first) is some(number) { number <= beat_count(piece[..start]) }
+  claim needs_a_beat(piece, end)
+}
