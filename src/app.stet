@@ -38,6 +38,15 @@ pub fn App.end_practice(edit self, exit: Exit) {
 
 // A draft with a mistake stays open, and its preview says what's wrong.
 pub fn App.save_draft(edit self, path: Path) {
+  // A draft can replace only the line that it was opened on.
+  claim before book.save(_, change) {
+    old @screen is :editing(opened) and match change {
+      :add(_) => opened.original is none
+      :replace(entry, _) => opened.original == entry
+      :remove(_) => false
+    }
+  }
+
   :editing(draft) = @screen else return
   text = unicode.trim(draft.text)
   _ = book.phrase_of(text) catch _ { return }

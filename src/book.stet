@@ -93,6 +93,11 @@ const longest_wait = 2s
 
 // Makes the change to what the file holds now, so that other programs' changes are kept.
 pub fn save(path: Path, change: Change) -> Saved {
+  // One update replaces the file whole, or leaves it as it was.
+  claim never uses files except [io.update]
+  claim io.update.calls.size <= 1
+  claim if succeeds { io.update returned _ }
+
   var lines = List<Text>(), changed: Size = 0
   io.update(path, wait: longest_wait, contents => {
     lines = lines_of((contents else []).utf8() else fail io.error(path, :not_utf8))

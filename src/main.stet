@@ -10,6 +10,9 @@ import ./app { App }
 import ./book
 import ./view
 
+// Every write goes through `book.save`, which keeps the lines that it wasn't asked to change.
+claim never uses files except [files.read, book.save]
+
 // Prompts the rhythm and pitch of the Japanese phrases in FILE, for you to speak along.
 data Options { file: cli.File }
 

@@ -244,3 +244,47 @@ test "no keys, at any size of screen, leave the list different from the file" (
 
   expect learner.state.entries == book.load("book")
 }
+
+test "a paste of several lines is saved as one phrase" {
+  var learner = Learner.new("いいえ\n")
+  _ = learner.press("a\x1b[200~はい = Yes{each("\n", "\r\n", "\r")}please\x1b[201~\r")
+  expect io.read_text("book") == "いいえ\nはい = Yes please\n"
+}
+
+type Chore = add | reword | delete | cancel_edit | cancel_delete | practice | add_from_outside
+type Chores = List<(Chore, u8)> where it.size <= 10
+
+test "the file loses only the phrases that were deleted or edited" (chores: Chores) {
+  var lines: List<Text> = ["# Ward", "はい = yes", "", "いいえ = no", "え = eh"]
+  var learner = Learner.new(lines.join("\n"))
+  for turn, (chore, pick) in chores {
+    listed = learner.state.entries.map(entry => entry.text)
+    if listed.is_empty() { break }
+    row = pick % listed.size
+    at = lines.find(listed[row]) else panic("every listed phrase is in the file")
+    _ = learner.press(up.repeat(learner.state.selected) + down.repeat(row))
+    match chore {
+      :add => {
+        _ = learner.press("aあ = {turn}\r")
+        lines.push("あ = {turn}")
+      }
+      :reword => {
+        _ = learner.press("e!\r")
+        lines[at].add("!")
+      }
+      :delete => {
+        _ = learner.press("dy")
+        _ = lines.remove(at)
+      }
+      :cancel_edit => _ = learner.press("e!" + escape)
+      :cancel_delete => _ = learner.press("d\r" + escape)
+      :practice => _ = learner.press("\rdy" + escape)
+      :add_from_outside => {
+        io.save("book", "い = {turn}\n" + io.read_text("book"))
+        lines.insert(0, "い = {turn}")
+      }
+    }
+
+    expect io.read_text("book").lines().map(line => copy line) == lines
+  }
+}
