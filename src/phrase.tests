@@ -208,3 +208,13 @@ test "a piece that's nearly a listed one keeps its ha" {
   expect letters_of("こんに+ちは で は") == "ko n ni chi ha de ha"
   expect letters_of("でぃは にゃは ではー") == "di ha nya ha de ha a"
 }
+
+test "a は or へ is a particle when it's alone after a +, in either script and with any mark" {
+  (kana, plain, particle) = each(("は", "ha", "wa"), ("へ", "he", "e"))
+  for typed in ways_to_write(kana) {
+    expect letters_of("きょう+{typed}") == "kyo u {particle}"
+    expect letters_of("{kana}+{typed}+{kana}+ね") == "{plain} {particle} {particle} ne"
+    expect letters_of("きょう {typed}+ね") == "kyo u {plain} ne"
+    expect letters_of("お+{typed}な お+な{typed}") == "o {plain} na o na {plain}"
+  }
+}
