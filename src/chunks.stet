@@ -33,6 +33,7 @@ pub fn split(beats: [Beat]) -> List<Span> {
 
   var backward = List<Span>(), end = beats.size
   while end > 0 {
+    // The chunks that have been found reach from `end` to the end of the phrase.
     invariant end == (backward.last()?.start else beats.size)
     invariant backward.is_empty() or backward[0].end == beats.size
 

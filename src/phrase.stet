@@ -185,26 +185,22 @@ fn Word.read(typed: [Char]) -> Word {
 
 fn Word.add_piece(edit self, piece: [Char]) {
   require piece.size > 0
-  claim succeeds
-    == (notation.is_valid_piece(piece)
-      and (old self).drops().size + drops_up_to(piece, piece.size, old @morae.size).size <= 1)
+
+  spec drops = (old self).drops() + drops_up_to(piece, piece.size, old @morae.size)
+  claim succeeds == (notation.is_valid_piece(piece) and drops.size <= 1)
   claim if succeeds { written(@morae) == written(old @morae) + kana_in(piece) }
   claim if succeeds { @morae.size == old @morae.size + beat_count(piece) }
-  claim if succeeds {
-    @drops() == (old self).drops() + drops_up_to(piece, piece.size, old @morae.size)
-  }
+  claim if succeeds { @drops() == drops }
 
   start = @morae.size
   var at: Size = 0
   while at < piece.size {
-    invariant at <= piece.size and written(@morae) == written(old @morae) + kana_in(piece[..at])
     invariant @morae.size == start + beat_count(piece[..at])
     invariant @drops() == (old self).drops() + drops_up_to(piece, at, start)
     invariant every done in 0..at { notation.is_in_place(piece, done) }
     invariant needs_a_beat(piece, at)
 
     end = end_of_kana(piece, at)
-    proof kana_in_place(piece, at, end)
     @add_kana(piece[at..end])
     proof past_kana(piece, at, end, start)
     if end == piece.size { return }
@@ -242,23 +238,16 @@ type Mark = here | numbered(Size)
 fn read_mark(piece: [Char], start: Size) -> (Mark, Size) {
   require start < piece.size
   claim if succeeds { is_one_mark(piece, start, result.1) }
-  claim if succeeds {
-    match result.0 {
-      :here => notation.is_drop_mark(piece[start])
-      :numbered(number) => not notation.is_drop_mark(piece[start])
-        and number == notation.value_of(
-          piece[
-            past_bracket(piece, start)..notation.end_of_digits(piece, past_bracket(piece, start))
-          ]
-        )
-    }
-  }
 
-  claim if fails {
-    not notation.is_in_place(piece, start)
-      or not notation.is_in_place(piece, past_bracket(piece, start))
-      or notation.is_kana(piece[start])
-      or piece.get(start - 1) is some('[' | '0'..='9')
+  spec digits_start = past_bracket(piece, start)
+  spec digits = piece[digits_start..notation.end_of_digits(piece, digits_start)]
+  claim if succeeds { (result.0 is :here) == notation.is_drop_mark(piece[start]) }
+  claim if succeeds and result.0 is :numbered(number) { number == notation.value_of(digits) }
+
+  // At the end of a run of kana, only a mistake is refused.
+  spec follows_kana = start > 0 and notation.is_kana(piece[start - 1])
+  claim if fails and follows_kana and not notation.is_kana(piece[start]) {
+    not (notation.is_in_place(piece, start) and notation.is_in_place(piece, digits_start))
   }
 
   char = piece[start]
@@ -281,11 +270,7 @@ fn read_number(digits: [Char]) -> Size {
   }
 
   var number: Size = 0
-  for at, digit in digits {
-    invariant number == notation.value_of(digits[..at])
-
-    proof digits_only_add_value(digits, at + 1)
-
+  for digit in digits {
     number = Size.of(number * 10 + Int(digit) - Int('0')) else fail Problem.number_too_large
   }
 

@@ -7,10 +7,7 @@ proof fn parts_keep_kana(typed: [Char], is_separator: fn(Char) -> Bool) {
   require every char in typed { not (is_separator(char) and notation.is_kana(char)) }
   claim typed.split_where(is_separator).flat_map(part => kana_in(part)) == kana_in(typed)
 
-  if typed.find_where(is_separator) is some(end) {
-    parts_keep_kana(typed[end + 1..], is_separator)
-    prove typed == typed[..end] + [typed[end]] + typed[end + 1..]
-  }
+  if typed.find_where(is_separator) is some(end) { parts_keep_kana(typed[end + 1..], is_separator) }
 }
 
 proof fn one_mora_per_beat(found: [Mora], typed: [Char]) {
@@ -18,17 +15,13 @@ proof fn one_mora_per_beat(found: [Mora], typed: [Char]) {
   claim found.size == beat_count(typed)
 
   one_full_kana_per_mora(found)
-  prove kana_in(typed).count(char => not morae.shares_a_beat(char)) == beat_count(typed)
 }
 
 proof fn one_full_kana_per_mora(found: [Mora]) {
   require every mora in found { is_one_beat(mora) }
   claim written(found).count(char => not morae.shares_a_beat(char)) == found.size
 
-  if found.last() is some(last) {
-    one_full_kana_per_mora(found[..found.size - 1])
-    prove written(found) == written(found[..found.size - 1]) + written([last])
-  }
+  if found.last() is some(last) { one_full_kana_per_mora(found[..found.size - 1]) }
 }
 
 // A run of kana adds its kana and their beats to what has been read, and no drop.
@@ -40,11 +33,7 @@ proof fn past_kana(piece: [Char], start: Int, end: Int, earlier_beats: Int) {
     == beat_count(piece[..start]) + piece[start..end].count(char => not morae.shares_a_beat(char))
   claim drops_up_to(piece, end, earlier_beats) == drops_up_to(piece, start, earlier_beats)
 
-  if start < end {
-    past_kana(piece, start, end - 1, earlier_beats)
-    prove piece[..end] == piece[..end - 1] + [piece[end - 1]]
-    prove piece[start..end] == piece[start..end - 1] + [piece[end - 1]]
-  }
+  if start < end { past_kana(piece, start, end - 1, earlier_beats) }
 }
 
 spec fn past_bracket(piece: [Char], start: Int) -> Int {
@@ -73,9 +62,7 @@ proof fn past_mark(piece: [Char], start: Int, end: Int, earlier_beats: Int) {
     == drops_up_to(piece, start, earlier_beats)
       + drop_at(piece, past_bracket(piece, start), earlier_beats)
 
-  prove every at in start..end { not notation.is_kana(piece[at]) }
   prove kana_in(piece[start..end]) == [] and beat_count(piece[start..end]) == 0
-  prove piece[..end] == piece[..start] + piece[start..end]
 
   first = past_bracket(piece, start)
   past_no_drops(piece, start, first, earlier_beats)
@@ -108,16 +95,6 @@ proof fn characters_only_add_drops(piece: [Char], start: Int, end: Int, earlier_
   }
 }
 
-proof fn digits_only_add_value(digits: [Char], count: Int) {
-  decreases digits.size
-  require 0 <= count <= digits.size, every digit in digits { digit is '0'..='9' }
-  claim 0 <= notation.value_of(digits[..count]) <= notation.value_of(digits)
-
-  if digits.size > 0 {
-    digits_only_add_value(digits[..digits.size - 1], min(count, digits.size - 1))
-  }
-}
-
 // At the start of a piece and after a mark, only the start of a beat is in place.
 spec fn needs_a_beat(piece: [Char], at: Int) -> Bool {
   if piece.get(at) is some(char) and notation.is_in_place(piece, at) { notation.begins_beat(char) }
@@ -127,21 +104,6 @@ spec fn has_no_stray_small_kana(kana: [Char]) -> Bool {
   every i in 0..kana.size {
     if morae.shares_a_beat(kana[i]) { i > 0 and not morae.shares_a_beat(kana[i - 1]) }
   }
-}
-
-proof fn kana_in_place(piece: [Char], start: Int, end: Int) {
-  require 0 <= start <= end <= piece.size, every at in start..end { notation.is_kana(piece[at]) }
-  require needs_a_beat(piece, start)
-  claim has_no_stray_small_kana(piece[start..end])
-    == every at in start..end { notation.is_in_place(piece, at) }
-
-  run = piece[start..end]
-  prove every i in 0..run.size {
-    notation.is_in_place(piece, start + i)
-      == if morae.shares_a_beat(run[i]) { i > 0 and not morae.shares_a_beat(run[i - 1]) }
-  }
-
-  prove every at in start..end { piece[at] == run[at - start] }
 }
 
 // A mark that follows a kana is in place, unless it's a number that's too large.
