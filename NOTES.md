@@ -9,6 +9,13 @@
   and the gradual fall of a long sentence aren't drawn.
 - **Which neighbors does a chunk rejoin?** Only those that have been added so far, so that a stumble
   never brings in something new. At the first stage, the chunk is just said alone at 80% speed.
+- **What do Left and Right do while a chunk rejoins?** Nothing, so that the pass can't be skipped.
+  The key isn't saved for later.
+- **Does a chunk still rejoin if its loop is moved away?** No. Moving a loop says that the stumble
+  was on another chunk, so rule 5 then applies to that one.
+- **What do two circled numbers in a row mean?** Dictionaries list two accents that way, but they're
+  read as the digits of one number. So `⓪②` is 2, and `①⓪` is 10, which is refused unless the word
+  has ten beats or more.
 - **What does a small tsu hold before a particle は or へ?** It shows `h`, so `あっ+は` is `a h wa`,
   though `a w wa` would be nearer the sound.
 

@@ -56,17 +56,45 @@ once with its neighbors at 80%. Then the building goes on.
 | Esc | Goes back to the list |
 
 ## What's proved
-- When a run of kana is divided into beats, a small ya, yu or yo shares the beat before it, a small
-  tsu or a long vowel mark gets its own, and no kana is lost or moved.
-- Given a word's drop, its pitch falls there and nowhere else, and doesn't rise again.
-- Given where the words begin, no chunk begins inside one, and every beat is in exactly one chunk.
-  Every pass begins where a chunk does.
-- Left to itself, practice starts with the last chunk and grows by one chunk every two passes.
-- A stumble loops the chunk under the marker three times, with beats at least half as long again.
-  The chunk then rejoins the neighbors that have been added, before any other is added.
-- The marker moves one beat at a time, and all the beats of a pass are given the same length.
-- Adding, editing or deleting a line leaves the book's other lines as they were.
+**Reading a phrase.** These start from the kana part of a line, once half-width kana, full-width
+marks and circled numbers have been turned into the usual ones (Unicode's NFKC).
+- The beats have just the kana that you typed, in order. A small ya, yu or yo shares the beat before
+  it, and a small tsu or a long vowel mark gets its own.
+- Words begin where you separated them, and nowhere else.
+- A drop follows each beat that you marked or numbered, and no other. A word's pitch falls there and
+  nowhere else, and doesn't rise again.
+- A misplaced mark, number, + or small kana, a second drop in a word, or a character that isn't part
+  of the notation is always refused. A phrase that has kana and none of those is accepted, unless
+  it's refused for a sound, as かゃ is. Which sounds are accepted is only tested.
 
-These are only tested: finding the words and drops in what you type, the Latin letters (including
-when は is `wa`), the screen and its keys, the timer that plays the beats, and reading and writing
-the file, which includes a power cut, a full disk and saves at the same time.
+**Practicing.**
+- No chunk begins inside a word, and every beat is in exactly one chunk. Every pass begins where a
+  chunk does.
+- Left to itself, practice starts with the last chunk and grows by one chunk every two passes. By
+  hand, it also grows or shrinks one chunk at a time.
+- A stumble loops the chunk under the marker three times, with beats at least half as long again.
+  The chunk then rejoins the neighbors that have been added. If you move the loop, it's the chunk
+  that you move it to that loops and rejoins.
+- From a stumble until a rejoining pass has been played to its end, no chunk is added or removed,
+  whatever you do short of leaving the phrase. If another stumble cuts that pass short, the next
+  rejoining pass takes in all of it.
+- The marker moves one beat at a time, and all the beats of a pass are given the same length.
+  Anything that changes the pass or its speed counts it in again.
+
+**The book.**
+- Adding, editing or deleting a line leaves the book's other lines as they were. Saving a draft can
+  replace only a line that reads like the one that it was opened on.
+- Nothing but a save writes to a file, and a save is one update of the whole book.
+
+## What's only tested
+- Cutting a line at its `=`, and telling phrases from comments.
+- The Latin letters, including when は is `wa`.
+- The drawing. Generated phrases are drawn at many widths, and their kana, words and drops are read
+  back from the screen.
+- Which key does what, such as that only `y` deletes, and the timer that plays the beats.
+- Turning the file into lines and back, and what a power cut, a full disk or saves at the same time
+  do to it.
+
+It's checked at run time that a phrase has a first beat, and that this begins a word. Indexes and
+arithmetic are checked then too, where the compiler can't show that they're safe. Nothing proves
+that the program never panics or hangs.
