@@ -30,6 +30,19 @@ test "a change leaves the other lines as they were" {
   expect io.read_text("book") == "# Ward\nはい\n\nええ\nいいえ\n"
 }
 
+test "a phrase is deleted alone from a file whose lines end in CR" {
+  io.save("book", "はい = Yes\rいいえ = No\r")
+  _ = save("book", :remove(load("book")[0]))
+  expect io.read_text("book") == "いいえ = No\n"
+}
+
+test "a second phrase can be deleted from a file that was converted twice, or joined to another" {
+  io.save("book", each("はい\r\r\nいいえ\r\r\n", "\u{feff}はい\n\u{feff}いいえ\n"))
+  saved = save("book", :remove(load("book")[0]))
+  _ = save("book", :remove(saved.entries[0]))
+  expect load("book").is_empty()
+}
+
 test "a line that another program has moved is still the one that changes" {
   io.save("book", "はい\nいいえ\n")
   entry = load("book")[0]
