@@ -43,6 +43,49 @@ test "a second phrase can be deleted from a file that was converted twice, or jo
   expect load("book").is_empty()
 }
 
+const line_starts = ["", "\u{feff}", "\u{feff}\u{feff}"]
+const line_ends = ["\n", "\r\n", "\r", "\r\r\n", "\n\r", "\r# A comment\r"]
+
+type Layouts = List<(u8, u8)> where 1 <= it.size <= 5
+
+test "however its lines are ended, each phrase is listed, edited and deleted by itself" (
+  layouts: Layouts,
+  picks: List<u8>,
+) {
+  var phrases = List.filled_by(layouts.size, at => "はい = {at}"), contents = ""
+  for at, (start, end) in layouts {
+    contents.add(line_starts[start % line_starts.size])
+    contents.add(phrases[at] + line_ends[end % line_ends.size])
+  }
+
+  io.save("book", contents)
+  var entries = load("book")
+  expect entries.map(entry => entry.text) == phrases
+  for pick in picks.first_items(phrases.size) {
+    at = pick / 2 % phrases.size
+    if pick % 2 == 0 {
+      _ = phrases.remove(at)
+      entries = save("book", :remove(entries[at])).entries
+    } else {
+      phrases[at].add("!")
+      entries = save("book", :replace(entries[at], phrases[at])).entries
+    }
+
+    expect entries.map(entry => entry.text) == phrases and entries == load("book")
+  }
+}
+
+test "whatever a file holds, a save leaves the list as the next run will read it" (
+  picks: List<u8>,
+) {
+  symbols = ["\r", "\n", "\u{feff}", " ", "#", "あ"]
+  io.save("book", picks.map(pick => symbols[pick % symbols.size]).join(""))
+  before = load("book").map(entry => entry.text)
+  saved = save("book", :add("はい"))
+  expect saved.entries == load("book")
+    and saved.entries.map(entry => entry.text) == before + ["はい"]
+}
+
 test "a line that another program has moved is still the one that changes" {
   io.save("book", "はい\nいいえ\n")
   entry = load("book")[0]
