@@ -52,4 +52,5 @@
   that has one can't be saved.
 - A change is saved at once, into what the file holds then. If another program has rewritten the
   line being edited, both versions are kept. If the save fails, the draft stays open.
-- The file has to be UTF-8. Saving writes LF line endings, and no byte-order mark.
+- The file has to be UTF-8. Its lines may end in LF, CR LF or CR, and begin with a byte-order mark.
+  Saving writes LF line endings, and drops those marks.

@@ -28,7 +28,11 @@ fn entries_of(lines: [Text]) -> List<Entry> {
   entries
 }
 
-fn lines_of(contents: Str) -> List<Text> { contents.lines().map(line => "{line}") }
+// A line may end in LF, CR LF or CR. Any line may have a byte-order mark, if files were joined.
+fn lines_of(contents: Str) -> List<Text> {
+  with_lf = contents.replace("\r\n", "\n").replace("\r", "\n")
+  with_lf.lines().map(line => copy unicode.split_prefix_where(line, char => char == '\u{feff}').1)
+}
 
 // A file that doesn't exist yet is an empty book.
 pub fn load(path: Path) -> List<Entry> {
