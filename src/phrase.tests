@@ -74,6 +74,10 @@ test "a number that doesn't fit its word is refused" {
   expect Phrase.read(each("ねつ[2", "ねつ[]")) fails :not_kana('[')
 }
 
+test "a dictionary's two accents aren't read as one number" {
+  expect Phrase.read(each("でんしゃ⓪①", "インフルエンザワクチン①⓪")) fails _
+}
+
 test "what a Japanese keyboard or a paste sends is understood" {
   expect spoken("ねつ\u{ff3c}＋は　あります") == "ne.TSU.wa a.RI.MA.SU"
   expect spoken(`ｶﾞ\ｰｾﾞ`) == "GA.a.ze"
