@@ -1,5 +1,6 @@
 // What typed text means, as README.md and NOTES.md describe it. Only claims use this module. It
 // shares no code with the reader in phrase.stet, so that one slip can't change both.
+import unicode
 import ./morae { shares_a_beat }
 
 pub spec fn is_kana(char: Char) -> Bool { char is 'ぁ'..='ゔ' | 'ァ'..='ヴ' | 'ー' }
@@ -115,4 +116,19 @@ pub spec fn is_valid_word(word: [Char]) -> Bool {
 
 pub spec fn has_valid_words(typed: [Char]) -> Bool {
   every word in words_in(typed) { word.size == 0 or is_valid_word(word) }
+}
+
+pub spec fn is_circled(char: Char) -> Bool { char is '⓪' | '①'..='⑳' | '㉑'..='㉟' | '㊱'..='㊿' }
+
+pub spec fn is_numeral(char: Char) -> Bool {
+  unicode.category(char) is :decimal_number | :other_number
+}
+
+// A circled number is complete, so no numeral stands next to it. Unlike the rest of this module,
+// this is about the text before NFKC, which makes ①⓪ and 10 alike.
+pub spec fn keeps_numbers_apart(raw: [Char]) -> Bool {
+  every at in 1..raw.size {
+    not (is_circled(raw[at - 1]) and is_numeral(raw[at]))
+      and not (is_numeral(raw[at - 1]) and is_circled(raw[at]))
+  }
 }

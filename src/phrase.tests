@@ -78,6 +78,28 @@ test "a dictionary's two accents aren't read as one number" {
   expect Phrase.read(each("でんしゃ⓪①", "インフルエンザワクチン①⓪")) fails _
 }
 
+const circled = "⓪①②③④⑤⑥⑦⑧⑨⑩⑪⑫⑬⑭⑮⑯⑰⑱⑲⑳㉑㉒㉓㉔㉕㉖㉗㉘㉙㉚㉛㉜㉝㉞㉟㊱㊲㊳㊴㊵㊶㊷㊸㊹㊺㊻㊼㊽㊾㊿"
+
+// The word is so long that a number of three digits fits it. A flat word gives 0.
+fn drop_of_long_word(mark: Str) -> Int {
+  beats = Phrase.read("あ".repeat(999) + mark).beats
+  (beats.find_where(beat => beat.precedes_drop) else -1) + 1
+}
+
+test "a circled number is read by itself, and is never a digit of another" {
+  for number, char in circled.char_list() {
+    expect drop_of_long_word("{char}") == number and drop_of_long_word("[{char}]") == number
+    for other in "⓪①⑩㊿01０２²⒈".chars {
+      for mark in ["{char}{other}", "{other}{char}", "[{char}{other}]"] {
+        expect drop_of_long_word(mark) fails _
+      }
+    }
+  }
+
+  expect drop_of_long_word(each("12", "１２", "¹²")) == 12
+  expect spoken("ねつ② き①+が") == "ne.TSU KI.ga"
+}
+
 test "what a Japanese keyboard or a paste sends is understood" {
   expect spoken("ねつ\u{ff3c}＋は　あります") == "ne.TSU.wa a.RI.MA.SU"
   expect spoken(`ｶﾞ\ｰｾﾞ`) == "GA.a.ze"
