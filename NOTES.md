@@ -13,9 +13,9 @@
   The key isn't saved for later.
 - **Does a chunk still rejoin if its loop is moved away?** No. Moving a loop says that the stumble
   was on another chunk, so rule 5 then applies to that one.
-- **What do two circled numbers in a row mean?** Dictionaries list two accents that way, but they're
-  read as the digits of one number. So `⓪②` is 2, and `①⓪` is 10, which is refused unless the word
-  has ten beats or more.
+- **What do two circled numbers in a row mean?** Dictionaries list two accents that way, as in
+  `でんしゃ⓪①`. That's refused, and the learner is told to keep the first, though the prompter could
+  take the first for her. Plain digits are always one number, so `でんしゃ01` is 1.
 - **What does a small tsu hold before a particle は or へ?** It shows `h`, so `あっ+は` is `a h wa`,
   though `a w wa` would be nearer the sound.
 

@@ -26,7 +26,7 @@ has one phrase on each line, and lines that begin with `#` are comments.
 |-|-|
 | `おなかが いたい` | Separate words with spaces. A word with no mark is flat. |
 | `いた\い` or `いたꜜい` | Mark the drop, after the last high beat. |
-| `いたい2`, `いたい[2]` or `いたい②` | Or give the dictionary's number. |
+| `いたい2`, `いたい[2]` or `いたい②` | Or give the dictionary's number. If it lists several, give just one. |
 | `ねつ\+は` | Join a particle to its word, so that は is read as wa, and へ as e. |
 | `は\い = Yes` | Add the meaning. |
 
@@ -63,9 +63,10 @@ marks and circled numbers have been turned into the usual ones (Unicode's NFKC).
 - Words begin where you separated them, and nowhere else.
 - A drop follows each beat that you marked or numbered, and no other. A word's pitch falls there and
   nowhere else, and doesn't rise again.
-- A misplaced mark, number, + or small kana, a second drop in a word, or a character that isn't part
-  of the notation is always refused. A phrase that has kana and none of those is accepted, unless
-  it's refused for a sound, as かゃ is. Which sounds are accepted is only tested.
+- A misplaced mark, number, + or small kana, a second drop in a word, a circled number next to
+  another number, or a character that isn't part of the notation is always refused. A phrase that
+  has kana and none of those is accepted, unless it's refused for a sound, as かゃ is. Which sounds
+  are accepted is only tested.
 
 **Practicing.**
 - No chunk begins inside a word, and every beat is in exactly one chunk. Every pass begins where a

@@ -46,6 +46,7 @@ pub type Problem =
   | nothing_to_lengthen
   | stray_drop
   | two_drops
+  | two_numbers
   | number_too_large
   | stray_plus
 
@@ -59,6 +60,7 @@ pub fn Problem.explain(self) -> Text {
     :nothing_to_lengthen => "ー must come after the sound that it lengthens."
     :stray_drop => "A drop goes right after a word's last high beat."
     :two_drops => "A word drops only once. Keep its first drop, or put a space between two words."
+    :two_numbers => "A word takes one number. If your dictionary lists several, keep the first."
     :number_too_large => "A drop's number can't be more than its word's beats."
     :stray_plus => "A + needs kana on both sides."
   }
@@ -71,6 +73,23 @@ fn is_kana(char: Char) -> Bool { char is 'ぁ'..='ゔ' | 'ァ'..='ヴ' | 'ー' }
 
 fn ends_word(char: Char) -> Bool {
   char.is_space() or char is '、' | '。' | ',' | '.' | '?' | '!'
+}
+
+fn is_circled(char: Char) -> Bool { char is '⓪' | '①'..='⑳' | '㉑'..='㉟' | '㊱'..='㊿' }
+
+fn is_numeral(char: Char) -> Bool { unicode.category(char) is :decimal_number | :other_number }
+
+// Dictionaries list a word's two accents as ①⓪, which NFKC would turn into 10.
+fn runs_numbers_together(raw: [Char]) -> Bool {
+  claim result == not notation.keeps_numbers_apart(raw)
+
+  for at in 1..raw.size {
+    (left, right) = (raw[at - 1], raw[at])
+    if is_circled(left) and is_numeral(right) { return true }
+    if is_circled(right) and is_numeral(left) { return true }
+  }
+
+  false
 }
 
 spec fn is_about_sound(problem: Problem) -> Bool {
@@ -104,6 +123,8 @@ pub fn Phrase.read(text: Str) -> Phrase {
     and kana_in(typed).size > 0
   claim if succeeds { is_valid }
   claim if fails problem { not is_valid or is_about_sound(problem) }
+
+  if runs_numbers_together(text.char_list()) { fail Problem.two_numbers }
 
   // This turns half-width kana, full-width marks and detached voicing marks into the usual ones.
   beats = read_words(unicode.nfkc(text).char_list())

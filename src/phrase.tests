@@ -75,7 +75,7 @@ test "a number that doesn't fit its word is refused" {
 }
 
 test "a dictionary's two accents aren't read as one number" {
-  expect Phrase.read(each("でんしゃ⓪①", "インフルエンザワクチン①⓪")) fails _
+  expect Phrase.read(each("でんしゃ⓪①", "インフルエンザワクチン①⓪")) fails :two_numbers
 }
 
 const circled = "⓪①②③④⑤⑥⑦⑧⑨⑩⑪⑫⑬⑭⑮⑯⑰⑱⑲⑳㉑㉒㉓㉔㉕㉖㉗㉘㉙㉚㉛㉜㉝㉞㉟㊱㊲㊳㊴㊵㊶㊷㊸㊹㊺㊻㊼㊽㊾㊿"
@@ -91,7 +91,7 @@ test "a circled number is read by itself, and is never a digit of another" {
     expect drop_of_long_word("{char}") == number and drop_of_long_word("[{char}]") == number
     for other in "⓪①⑩㊿01０２²⒈".chars {
       for mark in ["{char}{other}", "{other}{char}", "[{char}{other}]"] {
-        expect drop_of_long_word(mark) fails _
+        expect drop_of_long_word(mark) fails :two_numbers
       }
     }
   }
