@@ -9,6 +9,7 @@ const down = "\x1b[B"
 const right = "\x1b[C"
 const left = "\x1b[D"
 const escape = "\x1b"
+const suspend = "\x1a"  // Ctrl-Z
 
 const ward = """
   # On the ward
@@ -160,6 +161,17 @@ test "a pause holds the marker, and the pass is counted in again" {
   expect learner.marked_letters() == "i"
   _ = learner.press("\r")
   expect learner.watch_pass() == "ha:375 i:375"
+}
+
+test "after Ctrl-Z, practice doesn't go on from the middle of a word" {
+  var learner = Learner.new("チューブ1")
+  _ = learner.press("\r")
+  while learner.marked_letters() != some("u") { _ = learner.wait_a_beat() }
+  _ = learner.press(suspend)
+  learner.session.advance(1h)
+  expect learner.marked_letters() == "u" and learner.screen().contains("Paused")
+  _ = learner.press("\r")
+  expect learner.watch_pass() == "chu:375 u:375 bu:375"
 }
 
 test "the tempo carries over to the next phrase, and the last phrase leads back to the list" {
