@@ -174,6 +174,52 @@ test "after Ctrl-Z, practice doesn't go on from the middle of a word" {
   expect learner.watch_pass() == "chu:375 u:375 bu:375"
 }
 
+// Follows the marker through `words` by eye and by the clock, with no knowledge of the drill.
+type Watcher { marked: Text? = none, marked_for: Duration = 0s, beat_length: Duration? = none }
+
+const words = "あいう かきくけ さしす"
+const first_letters = ["a", "ka", "sa"]
+
+fn Watcher.watch_for(edit self, edit learner: Learner, time: Duration) {
+  learner.session.advance(time)
+  @marked_for += time
+  now = learner.marked_letters()
+  if now == @marked { return }
+
+  if @marked is none {
+    expect now is some(letters) and first_letters.has(letters)
+    @beat_length = none
+  } else {
+    expect @marked_for < 2s and @marked_for == (@beat_length else @marked_for)
+    @beat_length = @marked_for
+  }
+
+  (@marked, @marked_for) = (now, 0s)
+}
+
+type Presses = List<(u8, u8)> where it.size <= 12
+
+test "whatever is pressed, the marker comes in at the start of a word, and keeps even time" (
+  presses: Presses,
+) {
+  var learner = Learner.new(words), watcher = Watcher {}
+  _ = learner.press("\r")
+  keys = ["\r", " ", up, down, left, right, suspend, "x"]
+  for (choice, beats) in presses {
+    for _ in 0..beats % 12 {
+      watcher.watch_for(edit learner, learner.session.next_timeout() else 1m)
+    }
+
+    watcher.watch_for(edit learner, 10ms)
+
+    // A key may cut a pass short, but only time may bring the marker in.
+    key = keys[choice % keys.size]
+    _ = learner.press(key)
+    if learner.marked_letters() is none { watcher = Watcher {} }
+    if key == suspend { watcher.watch_for(edit learner, 1h) }
+  }
+}
+
 test "the tempo carries over to the next phrase, and the last phrase leads back to the list" {
   var learner = Learner.new("はい1\nえ")
   expect learner.press("\r" + up + up + up + down).contains("200 beats a minute")
