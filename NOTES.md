@@ -44,7 +44,8 @@
   holds, or `'` if there's none.
 - The tempo starts at 160 beats a minute, and goes from 60 to 480 in steps of 20. It carries over to
   the next phrase, but not to the next run.
-- Changing the tempo, or going on after a pause, counts the pass in again.
+- Changing the tempo, or going on after a pause, counts the pass in again. Suspending the program
+  with Ctrl-Z is a pause.
 - A stumble during a rejoining pass starts a new loop. The rejoining pass after that loop also takes
   in all of the one that was cut short.
 - After rejoining, the stage that was interrupted is said twice from the start.

@@ -38,11 +38,20 @@ pub fn Practice.show(edit self) -> Exit? {
 
   ui.canvas((edit frame) => staff.draw(edit frame, @phrase.beats, @drill.chunks, cue))
 
+  @pause_if_suspended()
   @keep_time()
   @handle_keys()
 }
 
 fn Practice.is_finished(self) -> Bool { @drill.step is :finished }
+
+// Ctrl-Z pauses too, so that the learner isn't brought back into the middle of a word.
+fn Practice.pause_if_suspended(edit self) {
+  ui.intercept_keys(event => {
+    if event is :key(:char('z'), :ctrl) and not @is_finished() { @is_paused = true }
+    false  // The key goes on to the library, which suspends the program.
+  })
+}
 
 // A new name makes a new timer, so the first beat at a new speed gets its full length.
 fn Practice.keep_time(edit self) {

@@ -163,6 +163,12 @@ test "a pause holds the marker, and the pass is counted in again" {
   expect learner.watch_pass() == "ha:375 i:375"
 }
 
+// A Session takes no keys after Ctrl-Z, so a new one stands for the shell's fg.
+fn Learner.come_back(edit self) {
+  @session = ui.Session.new((80, 24))
+  _ = @screen()
+}
+
 test "after Ctrl-Z, practice doesn't go on from the middle of a word" {
   var learner = Learner.new("チューブ1")
   _ = learner.press("\r")
@@ -170,6 +176,7 @@ test "after Ctrl-Z, practice doesn't go on from the middle of a word" {
   _ = learner.press(suspend)
   learner.session.advance(1h)
   expect learner.marked_letters() == "u" and learner.screen().contains("Paused")
+  learner.come_back()
   _ = learner.press("\r")
   expect learner.watch_pass() == "chu:375 u:375 bu:375"
 }
@@ -216,7 +223,10 @@ test "whatever is pressed, the marker comes in at the start of a word, and keeps
     key = keys[choice % keys.size]
     _ = learner.press(key)
     if learner.marked_letters() is none { watcher = Watcher {} }
-    if key == suspend { watcher.watch_for(edit learner, 1h) }
+    if key == suspend {
+      watcher.watch_for(edit learner, 1h)
+      learner.come_back()
+    }
   }
 }
 
