@@ -51,6 +51,12 @@ test "a line with a mistake says what's wrong" {
   expect learner.press(down).contains("熱 isn't kana")
 }
 
+test "a mistake that can't be seen is named by its code" {
+  (line, code) = each(("は\u{200b}い", "U+200B"), ("はい￣", "U+0304"), ("か゛ん", "U+3099"))
+  var learner = Learner.new(line)
+  expect learner.screen().contains(code)
+}
+
 test "an empty book says so" {
   var learner = Learner.new("")
   expect learner.screen().contains("no phrases yet")
