@@ -122,6 +122,19 @@ test "a phrase that can't be spoken as it's written is refused" {
   expect Phrase.read(each("+は", "ねつ+", "ねつ++は", "ねつ +は")) fails :stray_plus
 }
 
+test "a character that isn't kana is either shown or named by its code" {
+  // These have the controls, the accents, the kana blocks, the fillers and the variation selectors.
+  for (first, last) in [(0, 0x3200), (0xfe00, 0xffff), (0xe0000, 0xe01ef)] {
+    for code in first..=last {
+      char = Char.of(u32(code)) else panic("it isn't a surrogate")
+      reason = Problem.not_kana(char).explain()
+      if reason.contains("U+{code.hex(4).upper_ascii()}") { continue }
+      expect reason.starts_with("{char} ") and unicode.display_width("{char}") > 0
+      expect unicode.is_printable(char) and not unicode.is_default_ignorable(char)
+    }
+  }
+}
+
 test "any text is either read or refused" (text: Text, picks: List<u8>) {
   symbols = `あはへきょっーんャ\+ 。a012[]`.char_list()
   for input in [text, picks.map(pick => "{symbols[pick % symbols.size]}").join("")] {
