@@ -53,6 +53,10 @@ pub type Problem =
 pub fn Problem.explain(self) -> Text {
   match self {
     :no_kana => "Write the phrase in kana."
+    :not_kana(char) if not can_be_seen(char) => {
+      code = Int(char).hex(4).upper_ascii()
+      "There's a hidden character or a loose accent (U+{code}). Delete it, or type the kana again."
+    }
     :not_kana(char) => "{char} isn't kana. Write the phrase as it sounds, in hiragana or katakana."
     :stray_small_kana(kana) => "A small {kana} must come right after the kana whose beat it shares."
     :unknown_sound(mora) =>
@@ -64,6 +68,12 @@ pub fn Problem.explain(self) -> Text {
     :number_too_large => "A drop's number can't be more than its word's beats."
     :stray_plus => "A + needs kana on both sides."
   }
+}
+
+fn can_be_seen(char: Char) -> Bool {
+  unicode.is_printable(char)
+    and not unicode.is_default_ignorable(char)
+    and unicode.char_width(char) > 0
 }
 
 // Dictionaries print a backslash or an arrow, and a Japanese keyboard has ¥ in place of the former.
@@ -126,7 +136,7 @@ pub fn Phrase.read(text: Str) -> Phrase {
 
   if runs_numbers_together(text.char_list()) { fail Problem.two_numbers }
 
-  // This turns half-width kana, full-width marks and detached voicing marks into the usual ones.
+  // This turns half-width kana, full-width marks and combining voicing marks into the usual ones.
   beats = read_words(unicode.nfkc(text).char_list())
   if beats.is_empty() { fail Problem.no_kana }
   Phrase { beats }
