@@ -3,6 +3,10 @@
 ## Open questions
 - **How are drops marked?** The brief doesn't say, and dictionaries differ. The prompter takes a
   mark after the last high beat, or the dictionary's number.
+- **Should a number inside a word be refused?** It's always taken for a drop, as `ねつ2は` needs. So
+  `いちにち3かい`, for three times a day, is prompted as `i chi ni chi ka i` with a drop after its
+  third beat, and with no warning. Asking for brackets, a circle or a + there would catch that, but
+  would refuse `ねつ2は`.
 - **What is a word?** The prompter has no dictionary, so a word is what the learner puts between
   spaces, together with the particles that she joins to it.
 - **Which pitch?** Tokyo pitch, as dictionaries draw it, one word at a time. The rise of a question
@@ -12,12 +16,14 @@
 - **What do Left and Right do while a chunk rejoins?** Nothing, so that the pass can't be skipped.
   The key isn't saved for later.
 - **Does a chunk still rejoin if its loop is moved away?** No. Moving a loop says that the stumble
-  was on another chunk, so rule 5 then applies to that one.
+  was on another chunk, so rule 5 then applies to that one. After two moves the same way, the first
+  chunk isn't in the rejoining pass at all.
 - **What do two circled numbers in a row mean?** Dictionaries list two accents that way, as in
   `でんしゃ⓪①`. That's refused, and the learner is told to keep the first, though the prompter could
   take the first for her. Plain digits are always one number, so `でんしゃ01` is 1.
 - **What does a small tsu hold before a particle は or へ?** It shows `h`, so `あっ+は` is `a h wa`,
-  though `a w wa` would be nearer the sound.
+  and `あっ+へ` is `a h e`. `a w wa` and `a ' e` would be nearer the sound, but the owner asked that
+  no letters change other than the listed は.
 
 ## Rules that must always hold
 1. **The beats are right.** A small ya, yu or yo shares the beat before it. A small tsu or a long
@@ -38,6 +44,7 @@
 - A loanword's small vowel, as in ティ, shares a beat. A pair that isn't a Japanese sound, such as
   かゃ or ねぇ, is refused, as are kanji, Latin letters and a mark in the middle of a beat.
 - A word has one drop at most. A number counts beats from the start of the word, or from its last +.
+  A 0 adds no drop, and doesn't cancel one that's marked.
 - `'`, `’`, `↓` and `¥` also mark a drop. Full-width marks and half-width kana are accepted.
 - Commas, full stops, `?` and `!` end a word and take no beat.
 - Letters are Hepburn and follow the kana, so おう is `o u`. A small tsu shows the consonant that it

@@ -30,6 +30,8 @@ has one phrase on each line, and lines that begin with `#` are comments.
 | `ねつ\+は` | Join a particle to its word, so that は is read as wa, and へ as e. |
 | `は\い = Yes` | Add the meaning. |
 
+A number always marks a drop, so spell out any that you say: `さんかい`, and not `3かい`.
+
 ### When は is wa
 A *piece* is a whole word that has no +, or what the + signs divide a word into. When a piece is
 exactly one of these, its last beat is `wa`:
@@ -92,7 +94,7 @@ marks and circled numbers have been turned into the usual ones (Unicode's NFKC).
 - The Latin letters, including when は is `wa`.
 - The drawing. Generated phrases are drawn at many widths, and their kana, words and drops are read
   back from the screen.
-- Which key does what, such as that only `y` deletes, and the timer that plays the beats.
+- Which key does what, such as that only `y` deletes, pausing, and the timer that plays the beats.
 - Turning the file into lines and back, and what a power cut, a full disk or saves at the same time
   do to it.
 
