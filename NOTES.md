@@ -1,26 +1,10 @@
 # Notes
 
 ## Open questions
-- **How are drops marked?** The brief doesn't say, and dictionaries differ. The prompter takes a
-  mark after the last high beat, or the dictionary's number.
 - **Should a number inside a word be refused?** It's always taken for a drop, as `ねつ2は` needs. So
   `いちにち3かい`, for three times a day, is prompted as `i chi ni chi ka i` with a drop after its
   third beat, and with no warning. Asking for brackets, a circle or a + there would catch that, but
   would refuse `ねつ2は`.
-- **What is a word?** The prompter has no dictionary, so a word is what the learner puts between
-  spaces, together with the particles that she joins to it.
-- **Which pitch?** Tokyo pitch, as dictionaries draw it, one word at a time. The rise of a question
-  and the gradual fall of a long sentence aren't drawn.
-- **Which neighbors does a chunk rejoin?** Only those that have been added so far, so that a stumble
-  never brings in something new. At the first stage, the chunk is just said alone at 80% speed.
-- **What do Left and Right do while a chunk rejoins?** Nothing, so that the pass can't be skipped.
-  The key isn't saved for later.
-- **Does a chunk still rejoin if its loop is moved away?** No. Moving a loop says that the stumble
-  was on another chunk, so rule 5 then applies to that one. After two moves the same way, the first
-  chunk isn't in the rejoining pass at all.
-- **What do two circled numbers in a row mean?** Dictionaries list two accents that way, as in
-  `でんしゃ⓪①`. That's refused, and the learner is told to keep the first, though the prompter could
-  take the first for her. Plain digits are always one number, so `でんしゃ01` is 1.
 - **What does a small tsu hold before a particle は or へ?** It shows `h`, so `あっ+は` is `a h wa`,
   and `あっ+へ` is `a h e`. `a w wa` and `a ' e` would be nearer the sound, but the owner asked that
   no letters change other than the listed は.
@@ -40,11 +24,16 @@
    changes the kana, beats, pitch or chunks.
 
 ## Other rules
+- The prompter has no dictionary, so a word is what the learner puts between spaces, together with
+  the particles that she joins to it.
+- The pitch is Tokyo's, as dictionaries draw it, one word at a time. The rise of a question and the
+  gradual fall of a long sentence aren't drawn.
 - A chunk takes whole words from the end while they fit in six beats. A longer word stands alone.
 - A loanword's small vowel, as in ティ, shares a beat. A pair that isn't a Japanese sound, such as
   かゃ or ねぇ, is refused, as are kanji, Latin letters and a mark in the middle of a beat.
 - A word has one drop at most. A number counts beats from the start of the word, or from its last +.
   A 0 adds no drop, and doesn't cancel one that's marked.
+- Two accents in a row, as in `でんしゃ⓪①`, are refused, and the learner is told to keep the first.
 - `'`, `’`, `↓` and `¥` also mark a drop. Full-width marks and half-width kana are accepted.
 - Commas, full stops, `?` and `!` end a word and take no beat.
 - Letters are Hepburn and follow the kana, so おう is `o u`. A small tsu shows the consonant that it
@@ -52,7 +41,11 @@
 - The tempo starts at 160 beats a minute, and goes from 60 to 480 in steps of 20. It carries over to
   the next phrase, but not to the next run.
 - Changing the tempo, or going on after a pause, counts the pass in again. Suspending the program
-  with Ctrl-Z is a pause.
+  with Ctrl-Z is a pause. A stop from outside the program, or the machine sleeping, isn't.
+- A chunk rejoins only the neighbors that have been added so far. At the first stage, it's just said
+  alone at 80% speed.
+- A moved loop takes the stumble with it, so rule 5 then applies to the chunk that it's moved to.
+- Left or Right, pressed while a chunk rejoins, isn't saved for later.
 - A stumble during a rejoining pass starts a new loop. The rejoining pass after that loop also takes
   in all of the one that was cut short.
 - After rejoining, the stage that was interrupted is said twice from the start.
