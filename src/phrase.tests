@@ -74,6 +74,26 @@ test "a number that doesn't fit its word is refused" {
   expect Phrase.read(each("ねつ[2", "ねつ[]")) fails :not_kana('[')
 }
 
+fn reason_for(text: Str) -> Text {
+  _ = Phrase.read(text) catch problem { return problem.explain() }
+  "It's accepted."
+}
+
+const spell_it_out = "Spell out a spoken number in kana. If it marks a drop, put a + after it."
+
+test "a number that may be spoken isn't taken for a drop" {
+  text = each("いちにち3かい", "しょくご２じょう", "いちにち3ｶｲ", "ねつ2は", "3かい", "ごご3じ")
+  expect reason_for(text) == spell_it_out
+  expect spoken("いちにち さんかい") == "i.CHI.NI.CHI sa.N.KA.I"
+}
+
+test "a number marks a drop if it's set apart from the next kana" {
+  expect spoken("ねつ2+は") == "ne.TSU.wa"
+  expect spoken(each("ねつ[2]は", "ねつ②は")) == "ne.TSU.ha"
+  expect spoken("ねつ2、いたい2") == "ne.TSU i.TA.i"
+  expect spoken("いちにち3 かい") == "i.CHI.NI.chi ka.I"
+}
+
 test "a dictionary's two accents aren't read as one number" {
   expect Phrase.read(each("でんしゃ⓪①", "インフルエンザワクチン①⓪")) fails :two_numbers
 }

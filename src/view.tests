@@ -278,6 +278,32 @@ test "a draft with a mistake isn't saved, and Esc drops it" {
   expect learner.press(escape).contains("Phrases") and io.read_text("book") == ward
 }
 
+test "a draft with a number that may be spoken stays open" {
+  var learner = Learner.new(ward)
+  draft = each("いちにち3かい", "しょくご２じょう", "いちにち3ｶｲ", "ねつ2は", "3かい", "ごご3じ")
+  screen = learner.press("a{draft}\r")
+  expect screen.contains("Type a phrase") and screen.contains("Spell out a spoken number")
+  expect io.read_text("book") == ward
+}
+
+test "a number can be spelled out, and one in the meaning doesn't matter" {
+  var learner = Learner.new("")
+  line = "いちにち さんかい = {each("3 times a day", "3かい", "01")}"
+  expect learner.press("a{line}\r").contains("i   chi   ni  chi   sa   n    ka   i")
+  expect io.read_text("book") == "{line}\n"
+}
+
+test "a saved line with a number that may be spoken is kept, and listed with its reason" {
+  saved = "いちにち3かい = Three times a day\nはい1\n"
+  var learner = Learner.new(saved)
+  screen = learner.screen()
+  expect screen.contains("いちにち3かい  Three times a day")
+  expect screen.contains("Spell out a spoken number")
+  expect learner.press("\r") == screen
+  _ = learner.press("aおだいじに\r")
+  expect io.read_text("book") == "{saved}おだいじに\n"
+}
+
 test "a line with a mistake can be corrected in place" {
   var learner = Learner.new("お熱\nはい\n")
   _ = learner.press("e\x7fねつ2\r")
