@@ -124,11 +124,24 @@ pub spec fn is_numeral(char: Char) -> Bool {
   unicode.category(char) is :decimal_number | :other_number
 }
 
-// A circled number is complete, so no numeral stands next to it. Unlike the rest of this module,
-// this is about the text before NFKC, which makes ①⓪ and 10 alike.
+// The rules from here on are about the text before NFKC, which makes ①⓪ and 10 alike.
+
+// A circled number is complete, so no numeral stands next to it.
 pub spec fn keeps_numbers_apart(raw: [Char]) -> Bool {
   every at in 1..raw.size {
     not (is_circled(raw[at - 1]) and is_numeral(raw[at]))
       and not (is_numeral(raw[at - 1]) and is_circled(raw[at]))
+  }
+}
+
+// Whether a character is read as kana, as half-width ｶ and the unit ㌘ are.
+pub spec fn reads_as_kana(char: Char) -> Bool {
+  unicode.nfkc("{char}").char_list().first() is some(first) and is_kana(first)
+}
+
+// A plain number with kana right after it may be one that's spoken, as in いちにち3かい.
+pub spec fn has_spoken_number(raw: [Char]) -> Bool {
+  any at in 1..raw.size {
+    raw[at - 1] is '0'..='9' | '０'..='９' and reads_as_kana(raw[at])
   }
 }

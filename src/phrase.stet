@@ -130,6 +130,7 @@ pub fn Phrase.read(text: Str) -> Phrase {
   // A mistake in the notation is always refused, and nothing else is, except for its sounds.
   spec is_valid = notation.has_valid_words(typed)
     and notation.keeps_numbers_apart(text.char_list())
+    and not notation.has_spoken_number(text.char_list())
     and kana_in(typed).size > 0
   claim if succeeds { is_valid }
   claim if fails problem { not is_valid or is_about_sound(problem) }

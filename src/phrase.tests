@@ -94,6 +94,28 @@ test "a number marks a drop if it's set apart from the next kana" {
   expect spoken("いちにち3 かい") == "i.CHI.NI.chi ka.I"
 }
 
+test "a plain number is read like a bracketed one, unless its word goes straight on after it" {
+  digit = each("1", "１")
+
+  // These have the punctuation, the kana blocks, and the signs that stand for kana, such as ㌘.
+  for (first, last) in [(0, 0xff), (0x3000, 0x33ff), (0xff00, 0xffef), (0x1f200, 0x1f2ff)] {
+    for code in first..=last {
+      next = Char.of(u32(code)) else panic("it isn't a surrogate")
+      plain = "あ{digit}{next}"
+      beats = Phrase.read("あ[1]{next}").beats catch _ {
+        expect Phrase.read(plain) fails _
+        continue
+      }
+
+      if beats.size > 1 and not beats[1].begins_word {
+        expect reason_for(plain) == spell_it_out
+      } else {
+        expect Phrase.read(plain).beats == beats
+      }
+    }
+  }
+}
+
 test "a dictionary's two accents aren't read as one number" {
   expect Phrase.read(each("でんしゃ⓪①", "インフルエンザワクチン①⓪")) fails :two_numbers
 }
