@@ -1,10 +1,8 @@
 # Notes
 
 ## Open questions
-- **Should a number inside a word be refused?** It's always taken for a drop, as `ねつ2は` needs. So
-  `いちにち3かい`, for three times a day, is prompted as `i chi ni chi ka i` with a drop after its
-  third beat, and with no warning. Asking for brackets, a circle or a + there would catch that, but
-  would refuse `ねつ2は`.
+- **Is a raised digit a plain number?** The owner named only ordinary and full-width digits. So
+  other forms are read like circled numbers, and the ² of `ねつ²は` marks a drop.
 - **What does a small tsu hold before a particle は or へ?** It shows `h`, so `あっ+は` is `a h wa`,
   and `あっ+へ` is `a h e`. `a w wa` and `a ' e` would be nearer the sound, but the owner asked that
   no letters change other than the listed は.
@@ -22,6 +20,10 @@
 8. **The greetings and particles that README.md lists end in `wa`,** however I mark their drop. A は
    or へ that stands alone after a + is `wa` or `e`. Every other は is `ha`. How a は is read never
    changes the kana, beats, pitch or chunks.
+9. **A plain number with kana right after it is never taken for a drop.** Kana includes half-width
+   kana, ー, and signs that are read as kana, such as ㌘.
+10. **A saved line that's refused stays in my book as I wrote it,** listed with its reason, until I
+    change it. That goes for one that an earlier version accepted, too.
 
 ## Other rules
 - The prompter has no dictionary, so a word is what the learner puts between spaces, together with
@@ -49,8 +51,7 @@
 - A stumble during a rejoining pass starts a new loop. The rejoining pass after that loop also takes
   in all of the one that was cut short.
 - After rejoining, the stage that was interrupted is said twice from the start.
-- A line of the file that has a mistake is listed with its reason, and can't be practiced. A draft
-  that has one can't be saved.
+- A line of the file that has a mistake can't be practiced. A draft that has one can't be saved.
 - A change is saved at once, into what the file holds then. If another program has rewritten the
   line being edited, both versions are kept. If the save fails, the draft stays open.
 - The file has to be UTF-8. Its lines may end in LF, CR LF or CR, and begin with a byte-order mark.

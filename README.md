@@ -30,7 +30,12 @@ has one phrase on each line, and lines that begin with `#` are comments.
 | `ねつ\+は` | Join a particle to its word, so that は is read as wa, and へ as e. |
 | `は\い = Yes` | Add the meaning. |
 
-A number always marks a drop, so spell out any that you say: `さんかい`, and not `3かい`.
+Spell out any number that you say: `さんかい`, and not `3かい`. A plain number, in ordinary or
+full-width digits, is refused if kana comes right after it. If it marks a drop, put a + after it, or
+put it in brackets or a circle. Numbers in the meaning don't matter.
+
+That check has a limit. A number that's followed by a +, a space, punctuation or the phrase's end is
+always taken for a drop, so in `いちにち3 かい`, the 3 still marks one.
 
 ### When は is wa
 A *piece* is a whole word that has no +, or what the + signs divide a word into. When a piece is
@@ -42,7 +47,7 @@ Drop marks and numbers don't count when a piece is compared, and katakana is rea
 `コンニチハ`, `それで\は` and `ここ+には` all end in `wa`.
 
 Any other particle は or へ needs a + of its own, since the prompter doesn't guess. `ねつ2+は` is
-`ne tsu wa`, but `ねつ2は` is `ne tsu ha`, and `ここには` is `ko ko ni ha`.
+`ne tsu wa`, but `ねつ[2]は` is `ne tsu ha`, and `ここには` is `ko ko ni ha`.
 
 ## Practicing
 Each pass is counted in. You say the last chunk twice, then the last two chunks twice, and so on up
@@ -66,9 +71,10 @@ marks and circled numbers have been turned into the usual ones (Unicode's NFKC).
 - A drop follows each beat that you marked or numbered, and no other. A word's pitch falls there and
   nowhere else, and doesn't rise again.
 - A misplaced mark, number, + or small kana, a second drop in a word, a circled number next to
-  another number, or a character that isn't part of the notation is always refused. A phrase that
-  has kana and none of those is accepted, unless it's refused for a sound, as かゃ is. Which sounds
-  are accepted is only tested.
+  another number, a plain number with kana right after it, or a character that isn't part of the
+  notation is always refused. A phrase that has kana and none of those is accepted, unless it's
+  refused for a sound, as かゃ is. Which sounds are accepted, and which reason a mistake gets, are
+  only tested.
 
 **Practicing.**
 - No chunk begins inside a word, and every beat is in exactly one chunk. Every pass begins where a

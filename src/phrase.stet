@@ -48,6 +48,7 @@ pub type Problem =
   | two_drops
   | two_numbers
   | number_too_large
+  | number_before_kana
   | stray_plus
 
 pub fn Problem.explain(self) -> Text {
@@ -66,6 +67,8 @@ pub fn Problem.explain(self) -> Text {
     :two_drops => "A word drops only once. Keep its first drop, or put a space between two words."
     :two_numbers => "A word takes one number. If your dictionary lists several, keep the first."
     :number_too_large => "A drop's number can't be more than its word's beats."
+    :number_before_kana =>
+      "Spell out a spoken number in kana. If it marks a drop, put a + after it."
     :stray_plus => "A + needs kana on both sides."
   }
 }
@@ -102,6 +105,22 @@ fn runs_numbers_together(raw: [Char]) -> Bool {
   false
 }
 
+// The 3 of いちにち3かい could be spoken or be a drop. This looks before NFKC, which turns ③
+// into 3.
+fn has_number_before_kana(raw: [Char]) -> Bool {
+  claim result == notation.has_spoken_number(raw)
+
+  for at in 1..raw.size {
+    if raw[at - 1] is '0'..='9' | '０'..='９' and becomes_kana(raw[at]) { return true }
+  }
+
+  false
+}
+
+fn becomes_kana(char: Char) -> Bool {
+  unicode.nfkc("{char}").char_list().first() is some(first) and is_kana(first)
+}
+
 spec fn is_about_sound(problem: Problem) -> Bool {
   problem is :unknown_sound(_) | :nothing_to_lengthen
 }
@@ -135,7 +154,9 @@ pub fn Phrase.read(text: Str) -> Phrase {
   claim if succeeds { is_valid }
   claim if fails problem { not is_valid or is_about_sound(problem) }
 
-  if runs_numbers_together(text.char_list()) { fail Problem.two_numbers }
+  raw = text.char_list()
+  if runs_numbers_together(raw) { fail Problem.two_numbers }
+  if has_number_before_kana(raw) { fail Problem.number_before_kana }
 
   // This turns half-width kana, full-width marks and combining voicing marks into the usual ones.
   beats = read_words(unicode.nfkc(text).char_list())

@@ -48,7 +48,7 @@ test "a は that only looks like one of those is ha" {
   expect spoken("のうは1+の") == "NO.u.ha.no"
   expect spoken("ではじめる") == "de.HA.JI.ME.RU"
   expect spoken("このは1") == "KO.no.ha"
-  expect spoken("ねつ2は") == "ne.TSU.ha"
+  expect spoken("ねつ[2]は") == "ne.TSU.ha"
 }
 
 test "any dictionary's drop mark will do" {
@@ -56,7 +56,8 @@ test "any dictionary's drop mark will do" {
 }
 
 test "a dictionary's number counts beats, and not kana" {
-  expect spoken(each("ねつ2+が", "ねつ[2]+が", "ねつ②+が", "ねつ２が")) == "ne.TSU.ga"
+  expect spoken(each("ねつ2+が", "ねつ[2]+が", "ねつ②+が", "ねつ２+が", "ねつ［２］が"))
+    == "ne.TSU.ga"
   expect spoken("きょう1") == "KYO.u"
   expect spoken("しょくどう2") == "sho.KU.do.u"
   expect spoken("ちゅうしゃ0+が") == "chu.U.SHA.GA"
@@ -69,7 +70,7 @@ test "a number counts from the start of the part that it follows" {
 
 test "a number that doesn't fit its word is refused" {
   expect Phrase.read(each("きょう3", "あ99999999999999999999")) fails :number_too_large
-  expect Phrase.read(each("3かい", "あ 1", `あ\1`)) fails :stray_drop
+  expect Phrase.read(each("[3]かい", "3+かい", "あ 1", `あ\1`)) fails :stray_drop
   expect Phrase.read(`ね\つ2`) fails :two_drops
   expect Phrase.read(each("ねつ[2", "ねつ[]")) fails :not_kana('[')
 }
@@ -239,7 +240,7 @@ fn ways_to_write(piece: Str) -> List<Text> {
     ways.append([unmarked, "{unmarked}0", "{unmarked}[0]"])
     for drop in 1..=kana.size {
       (before, after) = (kana[..drop].join(""), kana[drop..].join(""))
-      ways.append(["{before}\\{after}", "{before}ꜜ{after}", "{before}{drop}{after}"])
+      ways.append(["{before}\\{after}", "{before}ꜜ{after}", "{before}[{drop}]{after}"])
       ways.append(["{unmarked}{drop}", "{unmarked}[{drop}]"])
     }
   }
@@ -274,7 +275,7 @@ test "a longer piece that contains a listed one keeps its ha" (picks: FewPicks, 
 
     // A mark doesn't divide a piece, as a + does.
     for at in 1..kana.size {
-      for mark in [`\`, "1", "[0]"] {
+      for mark in [`\`, "①", "[0]"] {
         expect letters_of("{kana[..at].join("")}{mark}{kana[at..].join("")}") == letters
       }
     }
@@ -296,6 +297,11 @@ test "a は or へ is a particle when it's alone after a +, in either script and
     expect letters_of("きょう+{typed}") == "kyo u {particle}"
     expect letters_of("{kana}+{typed}+{kana}+ね") == "{plain} {particle} {particle} ne"
     expect letters_of("きょう {typed}+ね") == "kyo u {plain} ne"
-    expect letters_of("お+{typed}な お+な{typed}") == "o {plain} na o na {plain}"
+    expect letters_of("お+な{typed}") == "o na {plain}"
+    if typed.bytes.last() is some('0'..='9') {
+      expect Phrase.read("お+{typed}な") fails :number_before_kana
+    } else {
+      expect letters_of("お+{typed}な") == "o {plain} na"
+    }
   }
 }
