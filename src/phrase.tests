@@ -121,6 +121,14 @@ test "a dictionary's two accents aren't read as one number" {
   expect Phrase.read(each("でんしゃ⓪①", "インフルエンザワクチン①⓪")) fails :two_numbers
 }
 
+test "two accents in plain digits aren't read as one number either" {
+  text = each("でんしゃ01", "でんしゃ０１", "でんしゃ[01]", "でんしゃ00")
+  expect reason_for(text) == reason_for("でんしゃ⓪①")
+    and reason_for(text).contains("keep the first")
+  expect spoken("でんしゃ0") == "de.N.SHA"
+  expect spoken("おねがいいたしますよね10") == "o.NE.GA.I.I.TA.SHI.MA.SU.YO.ne"
+}
+
 const circled = "⓪①②③④⑤⑥⑦⑧⑨⑩⑪⑫⑬⑭⑮⑯⑰⑱⑲⑳㉑㉒㉓㉔㉕㉖㉗㉘㉙㉚㉛㉜㉝㉞㉟㊱㊲㊳㊴㊵㊶㊷㊸㊹㊺㊻㊼㊽㊾㊿"
 
 // The word is so long that a number of three digits fits it. A flat word gives 0.
