@@ -50,6 +50,11 @@ pub spec fn number_at(piece: [Char], at: Int) -> Int? {
   value_of(piece[at..end_of_digits(piece, at)])
 }
 
+// No number is written as 01, so that's two accents.
+pub spec fn has_leading_zero(piece: [Char], at: Int) -> Bool {
+  piece.get(at) == '0' and has_digit_at(piece, at + 1)
+}
+
 // The drop that's typed at `at`, if any, counted in beats from the start of the word. The word has
 // `earlier_beats` before this piece. A 0 means that there's no drop.
 pub spec fn drop_at(piece: [Char], at: Int, earlier_beats: Int) -> [Int] {
@@ -91,7 +96,9 @@ pub spec fn is_in_place(piece: [Char], at: Int) -> Bool {
   if shares_a_beat(char) { return begins_beat(previous) }
   if is_drop_mark(char) { return is_kana(previous) }
   if number_at(piece, at) is some(number) {
-    return (is_kana(previous) or previous == '[') and number <= beat_count(piece[..at])
+    return (is_kana(previous) or previous == '[')
+      and not has_leading_zero(piece, at)
+      and number <= beat_count(piece[..at])
   }
 
   match char {

@@ -151,6 +151,23 @@ test "a circled number is read by itself, and is never a digit of another" {
   expect spoken("ねつ② き①+が") == "ne.TSU KI.ga"
 }
 
+test "digits are one number only if that's how the number is written" {
+  forms = each("0123456789", "０１２３４５６７８９", "⁰¹²³⁴⁵⁶⁷⁸⁹").char_list()
+  (opening, closing) = each(("", ""), ("[", "]"))
+  for number in [0, 1, 2, 9, 10, 11, 20, 100, 101, 999] {
+    for width in 1..=4 {
+      digits = number.zero_pad(width)
+      mark = opening + digits.bytes.map(digit => "{forms[digit - '0']}").join("") + closing
+      if digits == "{number}" {
+        expect drop_of_long_word(mark) == number
+      } else {
+        expect drop_of_long_word(mark) fails :two_numbers
+        expect Phrase.read("あ{mark}") fails :two_numbers
+      }
+    }
+  }
+}
+
 test "what a Japanese keyboard or a paste sends is understood" {
   expect spoken("ねつ\u{ff3c}＋は　あります") == "ne.TSU.wa a.RI.MA.SU"
   expect spoken(`ｶﾞ\ｰｾﾞ`) == "GA.a.ze"

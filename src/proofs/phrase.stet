@@ -106,13 +106,16 @@ spec fn has_no_stray_small_kana(kana: [Char]) -> Bool {
   }
 }
 
-// A mark that follows a kana is in place, unless it's a number that's too large.
+// A mark that follows a kana is in place, unless it's a number that's too large or has a leading 0.
 proof fn mark_in_place(piece: [Char], start: Int, end: Int) {
   require is_one_mark(piece, start, end), start > 0, notation.is_kana(piece[start - 1])
 
   spec first = past_bracket(piece, start)
   claim every at in start..end { at == first or notation.is_in_place(piece, at) }
   claim notation.is_in_place(piece, first)
-    == if notation.number_at(piece, first) is some(number) { number <= beat_count(piece[..start]) }
+    == if notation.number_at(piece, first) is some(number) {
+      not notation.has_leading_zero(piece, first) and number <= beat_count(piece[..start])
+    }
+
   claim needs_a_beat(piece, end)
 }
