@@ -36,6 +36,7 @@
 - A word has one drop at most. A number counts beats from the start of the word, or from its last +.
   A 0 adds no drop, and doesn't cancel one that's marked.
 - Two accents in a row, as in `でんしゃ⓪①`, are refused, and the learner is told to keep the first.
+  So is any number of two or more digits that begins with 0, such as `01`, `[01]` or `⁰¹`. 10 is ten.
 - `'`, `’`, `↓` and `¥` also mark a drop. Full-width marks and half-width kana are accepted.
 - Commas, full stops, `?` and `!` end a word and take no beat.
 - Letters are Hepburn and follow the kana, so おう is `o u`. A small tsu shows the consonant that it

@@ -71,10 +71,10 @@ marks and circled numbers have been turned into the usual ones (Unicode's NFKC).
 - A drop follows each beat that you marked or numbered, and no other. A word's pitch falls there and
   nowhere else, and doesn't rise again.
 - A misplaced mark, number, + or small kana, a second drop in a word, a circled number next to
-  another number, a plain number with kana right after it, or a character that isn't part of the
-  notation is always refused. A phrase that has kana and none of those is accepted, unless it's
-  refused for a sound, as かゃ is. Which sounds are accepted, and which reason a mistake gets, are
-  only tested.
+  another number, a number of several digits that begins with 0, a plain number with kana right
+  after it, or a character that isn't part of the notation is always refused. A phrase that has kana
+  and none of those is accepted, unless it's refused for a sound, as かゃ is. Which sounds are
+  accepted, and which reason a mistake gets, are only tested.
 
 **Practicing.**
 - No chunk begins inside a word, and every beat is in exactly one chunk. Every pass begins where a

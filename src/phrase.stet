@@ -298,6 +298,7 @@ fn read_mark(piece: [Char], start: Size) -> (Mark, Size) {
   spec digits = piece[digits_start..notation.end_of_digits(piece, digits_start)]
   claim if succeeds { (result.0 is :here) == notation.is_drop_mark(piece[start]) }
   claim if succeeds and result.0 is :numbered(number) { number == notation.value_of(digits) }
+  claim if succeeds { not notation.has_leading_zero(piece, digits_start) }
 
   // At the end of a run of kana, only a mistake is refused.
   spec follows_kana = start > 0 and notation.is_kana(piece[start - 1])
@@ -313,6 +314,7 @@ fn read_mark(piece: [Char], start: Size) -> (Mark, Size) {
   var end = first
   while end < piece.size and piece[end].is_digit() { end += 1 }
   if end == first or (is_bracketed and piece.get(end) != some(']')) { fail Problem.not_kana(char) }
+  if end - first > 1 and piece[first] == '0' { fail Problem.two_numbers }
   (:numbered(read_number(piece[first..end])), if is_bracketed { end + 1 } else { end })
 }
 
