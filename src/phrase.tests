@@ -330,3 +330,14 @@ test "a は or へ is a particle when it's alone after a +, in either script and
     }
   }
 }
+
+test "a small tsu before a particle holds the particle's sound" {
+  expect spoken(each("あっ+は", "アッ+ハ")) == "a.W.WA"
+  expect spoken("あっ+へ") == "a.'.E"
+}
+
+test "a small tsu holds h before a は or へ that isn't a particle" {
+  expect spoken("あっは") == "a.H.HA"
+  expect spoken("あっ+へや") == "a.H.HE.YA"
+  expect spoken("あっ+には") == "a.N.NI.WA"
+}
