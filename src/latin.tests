@@ -44,3 +44,20 @@ test "every full-size kana has letters, and so does a small ya, yu or yo after t
     expect spelled("{kana}ゃ{kana}ゅ{kana}ょ") == "{glide}a {glide}u {glide}o"
   }
 }
+
+test "a small tsu holds the sound that's shown for the next beat, whichever beats are particles" {
+  particles = each(0..16)  // One bit for each beat.
+  for next in syllables.keys() + ["っ", "ハ", "ヘ"] {
+    word = morae.divide("あっ{next}は".char_list())
+    letters = spell(word, at => (particles >> at) % 2 == 1)
+    for at in 1..word.size - 1 {
+      if word[at].kana != 'っ' { continue }
+      (held, following) = (letters[at], letters[at + 1])
+      if word[at + 1].kana == 'っ' or "aiueo".has(following[0]) {
+        expect held == "'"
+      } else {
+        expect held == if following.starts_with("ch") { "t" } else { following.first_bytes(1) }
+      }
+    }
+  }
+}
