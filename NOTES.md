@@ -3,9 +3,6 @@
 ## Open questions
 - **Is a raised digit a plain number?** The owner named only ordinary and full-width digits. So
   other forms are read like circled numbers, and the ² of `ねつ²は` marks a drop.
-- **What does a small tsu hold before a particle は or へ?** It shows `h`, so `あっ+は` is `a h wa`,
-  and `あっ+へ` is `a h e`. `a w wa` and `a ' e` would be nearer the sound, but the owner asked that
-  no letters change other than the listed は.
 
 ## Rules that must always hold
 1. **The beats are right.** A small ya, yu or yo shares the beat before it. A small tsu or a long
@@ -40,7 +37,8 @@
 - `'`, `’`, `↓` and `¥` also mark a drop. Full-width marks and half-width kana are accepted.
 - Commas, full stops, `?` and `!` end a word and take no beat.
 - Letters are Hepburn and follow the kana, so おう is `o u`. A small tsu shows the consonant that it
-  holds, or `'` if there's none.
+  holds, or `'` if there's none. It holds the next beat as that beat is read, so `あっ+は` is
+  `a w wa`, and `あっ+へ` is `a ' e`.
 - The tempo starts at 160 beats a minute, and goes from 60 to 480 in steps of 20. It carries over to
   the next phrase, but not to the next run.
 - Changing the tempo, or going on after a pause, counts the pass in again. Suspending the program

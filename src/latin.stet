@@ -65,10 +65,18 @@ pub fn ends_in_wa(piece: [Mora]) -> Bool {
   ending_in_wa.has(piece.map(mora => in_hiragana(mora)).join(""))
 }
 
+// Returns how a beat in hiragana is read, if it has a sound of its own.
+fn reading_of(sound: Str, is_particle: Bool) -> Text? {
+  match sound {
+    "は" if is_particle => "wa"
+    "へ" if is_particle => "e"
+    else => syllables.get(sound)
+  }
+}
+
 // A small tsu holds the consonant that comes next. With none to hold, it's a catch in the breath.
-fn held_consonant(next: Mora?) -> Text {
-  following = next else return "'"
-  letters = syllables.get(in_hiragana(following)) else return "'"
+fn held_consonant(next: Mora, is_particle: Bool) -> Text {
+  letters = reading_of(in_hiragana(next), is_particle) else return "'"
   match letters[0] {
     'a' | 'i' | 'u' | 'e' | 'o' => "'"
     'c' => "t"
@@ -85,12 +93,11 @@ pub fn spell(word: [Mora], is_particle: fn(Size) -> Bool) -> List<Text> {
   for at, mora in word {
     sound = in_hiragana(mora)
     letters: Text = match sound[..] {
-      "は" if is_particle(at) => "wa"
-      "へ" if is_particle(at) => "e"
-      "っ" => held_consonant(word.get(at + 1))
+      "っ" if word.get(at + 1) is some(next) => held_consonant(next, is_particle(at + 1))
+      "っ" => "'"
       "ー" if at == 0 or in_hiragana(word[at - 1]) == "っ" => fail Unspeakable.nothing_to_lengthen
       "ー" => spelled[at - 1].last_bytes(1)
-      else => syllables.get(sound) else fail Unspeakable.unknown_sound(mora)
+      else => reading_of(sound, is_particle(at)) else fail Unspeakable.unknown_sound(mora)
     }
 
     spelled.push(letters)
