@@ -56,7 +56,7 @@ once with its neighbors at 80%. Then the building goes on.
 
 | Key | What it does |
 |-|-|
-| Space | Marks a stumble on the chunk under the marker, or during a count-in, the one just said |
+| Space | Marks a stumble on the chunk under the marker, or during a count-in, the one just said. If you've paused, it also ends the pause and starts the slow loop |
 | Left, Right | Adds or removes a chunk. During a loop, moves the loop to the next chunk that way. While a chunk rejoins, does nothing |
 | Up, Down | Changes the tempo |
 | Enter | Pauses or goes on. After the last pass, moves to the next phrase |

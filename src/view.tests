@@ -169,6 +169,26 @@ test "a pause holds the marker, and the pass is counted in again" {
   expect learner.watch_pass() == "ha:375 i:375"
 }
 
+test "a stumble that's marked while paused ends the pause, and its loop starts by itself" {
+  var learner = Learner.new(`おなか+が いた\い+です+か`)
+  _ = learner.press("\r")
+  while learner.marked_letters() != some("ta") { _ = learner.wait_a_beat() }
+  _ = learner.wait_a_beat()
+  expect learner.press("\r").contains("Paused") and learner.marked_letters() == "i"
+  expect not learner.press(each(" ", "\u{3000}")).contains("Paused")
+  for _ in 0..3 {
+    expect learner.marked_letters() is none and learner.wait_a_beat() == 625ms
+  }
+
+  expect learner.marked_letters() == "i"
+  for _ in 0..3 {
+    expect learner.watch_pass() == "i:625 ta:625 i:625 de:625 su:625 ka:625"
+  }
+
+  expect learner.watch_pass() == "i:468 ta:468 i:468 de:468 su:468 ka:468"
+  expect learner.screen().contains("Say the last 1 of 2 chunks (1/2)")
+}
+
 // A Session takes no keys after Ctrl-Z, so a new one stands for the shell's fg.
 fn Learner.come_back(edit self) {
   @session = ui.Session.new((80, 24))
@@ -234,6 +254,30 @@ test "whatever is pressed, the marker comes in at the start of a word, and keeps
       learner.come_back()
     }
   }
+}
+
+test "whatever was pressed before it, a stumble starts its loop with no other key" (
+  presses: Presses,
+) {
+  var learner = Learner.new(words)
+  _ = learner.press("\r")
+  keys = ["\r", " ", up, down, left, right, suspend]
+  for (choice, beats) in presses {
+    for _ in 0..beats % 12 {
+      if learner.session.next_timeout() is not none { _ = learner.wait_a_beat() }
+    }
+
+    // After the last pass, Enter would leave the phrase.
+    if learner.screen().contains("よくできました") { break }
+    key = keys[choice % keys.size]
+    _ = learner.press(key)
+    if key == suspend { learner.come_back() }
+  }
+
+  screen = learner.press(" ")
+  expect screen.contains("at 60% speed (1/3)") and not screen.contains("Paused")
+  for _ in 0..3 { _ = learner.watch_pass() }
+  expect learner.screen().contains("Now join it up again")
 }
 
 test "the tempo carries over to the next phrase, and the last phrase leads back to the list" {
