@@ -65,7 +65,6 @@ proof fn past_mark(piece: [Char], start: Int, end: Int, earlier_beats: Int) {
   prove kana_in(piece[start..end]) == [] and beat_count(piece[start..end]) == 0
 
   first = past_bracket(piece, start)
-  past_no_drops(piece, start, first, earlier_beats)
   past_no_drops(piece, first + 1, end, earlier_beats)
 }
 
