@@ -64,7 +64,8 @@ once with its neighbors at 80%. Then the building goes on.
 
 ## What's proved
 **Reading a phrase.** These start from the kana part of a line, once half-width kana, full-width
-marks and circled numbers have been turned into the usual ones (Unicode's NFKC).
+marks and circled numbers have been turned into the usual ones (Unicode's NFKC). Whether a number is
+plain or circled is judged before that.
 - The beats have just the kana that you typed, in order. A small ya, yu or yo shares the beat before
   it, and a small tsu or a long vowel mark gets its own.
 - Words begin where you separated them, and nowhere else.
@@ -96,8 +97,9 @@ marks and circled numbers have been turned into the usual ones (Unicode's NFKC).
 - Nothing but a save writes to a file, and a save is one update of the whole book.
 
 ## What's only tested
-- Cutting a line at its `=`, and telling phrases from comments.
-- The Latin letters, including when は is `wa`.
+- Cutting a line at its `=`, telling phrases from comments, and listing a refused line with its
+  reason.
+- The Latin letters, including when は is `wa`, and what a small tsu holds.
 - The drawing. Generated phrases are drawn at many widths, and their kana, words and drops are read
   back from the screen.
 - Which key does what, such as that only `y` deletes, pausing, and the timer that plays the beats.
