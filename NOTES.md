@@ -1,15 +1,19 @@
 # Notes
 
 ## Open questions
-- **Is a raised digit a plain number?** The owner named only ordinary and full-width digits. So
-  other forms are read like circled numbers, and the ² of `ねつ²は` marks a drop.
+- **Does a later save win over a stumble that it knew nothing of?** Rule 11 comes first. So a
+  practice that saves only its tempo changes just that, in the record that the file holds by then.
+  Leaving a clean practice that was saved at its end does the same. Any other later save wins whole.
+- **Which day is "today" for a practice that runs past midnight?** The day that it began on, both
+  for whether it was due and for its next due date.
 
 ## Rules that must always hold
 1. **The beats are right.** A small ya, yu or yo shares the beat before it. A small tsu or a long
    vowel mark gets its own. No kana is lost or moved.
 2. **The pitch falls where I marked it,** and nowhere else in that word.
 3. **I'm never asked to start in the middle of a word,** and the chunks leave nothing out.
-4. **A phrase grows from its end,** one chunk at a time.
+4. **A phrase grows from its end,** one chunk at a time. The only exception is in a review, where a
+   phrase that's neither new nor stumbled starts at its last stage.
 5. **When I stumble, that chunk loops slowly,** and then rejoins its neighbors before anything new
    is added.
 6. **Slowing down keeps the rhythm.** Every beat of a pass is as long as every other, at any speed.
@@ -21,6 +25,9 @@
    kana, ー, and signs that are read as kana, such as ㌘.
 10. **A saved line that's refused stays in my book as I wrote it,** listed with its reason, until I
     change it. That goes for one that an earlier version accepted, too.
+11. **A phrase that I stumbled on stays due** until I've practiced it cleanly.
+12. **Practicing a phrase before it's due never puts its date off.**
+13. **Practicing never changes my book,** and saving one record never changes or loses another.
 
 ## Other rules
 - The prompter has no dictionary, so a word is what the learner puts between spaces, together with
@@ -34,13 +41,13 @@
   A 0 adds no drop, and doesn't cancel one that's marked.
 - Two accents in a row, as in `でんしゃ⓪①`, are refused, and the learner is told to keep the first.
   So is any number of two or more digits that begins with 0, such as `01`, `[01]` or `⁰¹`. 10 is ten.
+- A raised digit isn't a plain number, so the ² of `ねつ²は` marks a drop.
 - `'`, `’`, `↓` and `¥` also mark a drop. Full-width marks and half-width kana are accepted.
 - Commas, full stops, `?` and `!` end a word and take no beat.
 - Letters are Hepburn and follow the kana, so おう is `o u`. A small tsu shows the consonant that it
   holds, or `'` if there's none. It holds the next beat as that beat is read, so `あっ+は` is
   `a w wa`, and `あっ+へ` is `a ' e`.
-- The tempo starts at 160 beats a minute, and goes from 60 to 480 in steps of 20. It carries over to
-  the next phrase, but not to the next run.
+- The tempo goes from 60 to 480 beats a minute, in steps of 20.
 - Changing the tempo, or going on after a pause, counts the pass in again. Suspending the program
   with Ctrl-Z is a pause. A stop from outside the program, or the machine sleeping, isn't.
 - A chunk rejoins only the neighbors that have been added so far. At the first stage, it's just said
@@ -55,3 +62,14 @@
   line being edited, both versions are kept. If the save fails, the draft stays open.
 - The file has to be UTF-8. Its lines may end in LF, CR LF or CR, and begin with a byte-order mark.
   Saving writes LF line endings, and drops those marks.
+- The records are read again whenever a practice or a review begins, or the list comes back.
+- A practice that has reached its end still counts as having done so if Right starts it again.
+- Each press of Space is a stumble of its own, so a loop that's moved after a second press leaves
+  the first one's `!`. Before anything has been said, it's for the chunk that the count-in is on.
+- A signal, or closing the terminal, leaves a practice as Ctrl-C does.
+- A stumble that can't be saved is kept for the rest of the run, and is tried again with each save
+  and on quitting. Any other result that can't be saved by the time I leave the phrase is dropped.
+- Only phrases that are in the book, and aren't refused, count as due or give the next due date.
+  "Still due" after a review counts the whole book.
+- In a review, stumbled phrases go in book order, and new lines with one kana part come up once.
+- If the machine's time zone isn't known, dates are in UTC, and the list says so.
