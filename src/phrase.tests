@@ -90,7 +90,7 @@ test "a number that may be spoken isn't taken for a drop" {
 
 test "a number marks a drop if it's set apart from the next kana" {
   expect spoken("ねつ2+は") == "ne.TSU.wa"
-  expect spoken(each("ねつ[2]は", "ねつ②は")) == "ne.TSU.ha"
+  expect spoken(each("ねつ[2]は", "ねつ②は", "ねつ²は")) == "ne.TSU.ha"
   expect spoken("ねつ2、いたい2") == "ne.TSU i.TA.i"
   expect spoken("いちにち3 かい") == "i.CHI.NI.chi ka.I"
 }
