@@ -32,6 +32,10 @@ pub type Drill {
   // The first and last chunks of a rejoining pass that another stumble cut short. The next
   // rejoining pass takes them in.
   pub readonly unjoined: (Size, Size)? = none,
+  // The chunk of each stumble, in the order that they were marked.
+  pub readonly stumbles: List<Size> = [],
+  // This stays true if a key starts the practice again after its end.
+  pub readonly has_reached_end: Bool = false,
 }
   claim chunks.are_in_a_row(@chunks) and @newest <= @spoken < @chunks.size
   claim if @step is :looping(chunk, _) { chunk == @spoken }
@@ -73,6 +77,23 @@ pub type Drill {
     }
   }
 
+  // The latest stumble is wherever its loop is. No key forgets a stumble, or moves an earlier one.
+  claim if @step is :looping(chunk, _) { @stumbles.last() == chunk }
+  claim every method except [mark_stumble, loop_on] {
+    if old @step is :looping(_, _) {
+      @stumbles.size == (old @stumbles).size
+        and every at in 0..@stumbles.size - 1 { @stumbles[at] == (old @stumbles)[at] }
+    } else {
+      @stumbles == old @stumbles
+    }
+  }
+
+  // Only playing the last pass reaches the end.
+  claim if @step is :finished { @has_reached_end }
+  claim every method {
+    @has_reached_end == (old @has_reached_end or @step is :finished)
+  }
+
 spec fn is_recovering(step: Step) -> Bool { step is :looping(_, _) | :rejoining(_) }
 
 // Whether this chunk, or a neighbor of it, has been looped and hasn't yet been joined up again.
@@ -106,6 +127,7 @@ pub fn Drill.new(phrase: Phrase, tempo: Tempo) -> Drill {
   // Practice begins with the last chunk alone.
   claim result.chunks == chunks.split(phrase.beats) and result.newest == result.chunks.size - 1
   claim result.step == :building(0) and result.marker == :counting(3) and result.tempo == tempo
+  claim result.stumbles.is_empty() and not result.has_reached_end
 
   spans = chunks.split(phrase.beats)
   Drill { chunks: spans, newest: spans.size - 1, tempo, spoken: spans.size - 1 }
@@ -219,7 +241,7 @@ fn Drill.end_pass(edit self) {
   match @step {
     :building(done) if done + 1 < passes_to_build => @step = :building(done + 1)
     :building(_) if @newest > 0 => @build_from(@newest - 1)
-    :building(_) | :finished => @step = :finished
+    :building(_) | :finished => (@step, @has_reached_end) = (:finished, true)
     :looping(chunk, done) if done + 1 < passes_to_loop => @step = :looping(chunk, done + 1)
     :looping(chunk, _) => @step = :rejoining(chunk)
     :rejoining(_) => {
@@ -236,6 +258,7 @@ pub fn Drill.mark_stumble(edit self) {
   claim @step == :looping(old @spoken, 0) and @marker is :counting(_) and @pace() is :slow
   claim if old @marker is :on_beat(beat) { @pass().has(beat) }
   claim @newest == old @newest
+  claim @stumbles == old @stumbles + [old @spoken]
 
   // Only a rejoining pass has to be made up later.
   claim if old @step is not :rejoining(_) { @unjoined == old @unjoined }
@@ -244,6 +267,7 @@ pub fn Drill.mark_stumble(edit self) {
       and (old self).pass() == Span { start: @chunks[owed.0].start, end: @chunks[owed.1].end }
   }
 
+  @stumbles.push(@spoken)
   @loop_on(@spoken)
 }
 
@@ -281,8 +305,9 @@ pub fn Drill.step_later(edit self) {
   }
 }
 
+// Loops the latest stumble on `chunk`, and so moves it there if it was marked on another.
 fn Drill.loop_on(edit self, chunk: Size) {
-  require @newest <= chunk < @chunks.size
+  require @newest <= chunk < @chunks.size and not @stumbles.is_empty()
 
   if @step is :rejoining(_) {
     (first, last) = chunks_in_pass(@step, @newest, @chunks.size, @unjoined)
@@ -292,6 +317,7 @@ fn Drill.loop_on(edit self, chunk: Size) {
   @restart_pass()
   @step = :looping(chunk, 0)
   @spoken = chunk
+  @stumbles[@stumbles.size - 1] = chunk
 }
 
 fn Drill.build_from(edit self, chunk: Size) {

@@ -128,6 +128,31 @@ test "a loop can be moved to the chunk that was meant" {
   expect drill.play_pass() == "9-12 at 833"
 }
 
+test "a moved loop takes its stumble along, and leaves an earlier one" {
+  var drill = whole_phrase_at(4)
+  drill.mark_stumble()
+  while drill.step is not :building(_) { drill.tick() }
+  drill.tick_until(9)
+  drill.mark_stumble()
+  expect drill.stumbles == [1, 2]
+  for _ in 0..2 { drill.step_earlier() }
+  expect drill.stumbles == [1, 0]
+  _ = drill.play_to_end()
+  drill.step_later()
+  expect drill.stumbles == [1, 0]
+}
+
+test "a practice that has reached its end still has if it goes on" {
+  var drill = drill_of(three_chunks)
+  while drill.step is not :finished {
+    expect not drill.has_reached_end
+    drill.tick()
+  }
+
+  if each(true, false) { drill.step_later() } else { drill.mark_stumble() }
+  expect drill.step is not :finished and drill.has_reached_end
+}
+
 test "no chunk can be added or removed until the rejoining pass has ended" {
   var drill = drill_of(three_chunks)
   drill.tick_until(4)
