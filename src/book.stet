@@ -29,7 +29,7 @@ fn entries_of(lines: [Text]) -> List<Entry> {
 }
 
 // A line may end in LF, CR LF or CR. Any line may have a byte-order mark, if files were joined.
-fn lines_of(contents: Str) -> List<Text> {
+pub fn lines_of(contents: Str) -> List<Text> {
   with_lf = contents.replace("\r\n", "\n").replace("\r", "\n")
   with_lf.lines().map(line => copy unicode.split_prefix_where(line, char => char == '\u{feff}').1)
 }
@@ -93,7 +93,7 @@ fn apply(edit lines: List<Text>, change: Change) -> Size {
 pub data Saved { entries: List<Entry>, nearest: Size }
 
 // The screen is frozen while a save waits for another prompter's.
-const longest_wait = 2s
+pub const longest_wait = 2s
 
 // Makes the change to what the file holds now, so that other programs' changes are kept.
 pub fn save(path: Path, change: Change) -> Saved {

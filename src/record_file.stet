@@ -1,0 +1,96 @@
+// The file of records that's kept beside the book. It has a line for each, such as
+// `はい = tempo 200, gap 1, due 2027-01-09` or `はい = tempo 160, stumbled 1`.
+import io
+import time { Date }
+import ./book
+import ./record { Gap, Record, Standing, Update }
+import ./tempo { Tempo }
+
+// Each record is under the kana part of its phrase.
+pub type Records = Map<Text, Record>
+
+fn path_beside(book_path: Path) -> Path { "{book_path}.progress" }
+
+// The file counts chunks from 1.
+fn line_for(kana: Str, record: Record) -> Text {
+  standing: Text = match record.standing {
+    :scheduled(gap, due) => "gap {gap}, due {due}"
+    :stumbled(chunks) => "stumbled{chunks.map(chunk => " {chunk + 1}").join("")}"
+  }
+
+  "{kana} = tempo {record.tempo}, {standing}"
+}
+
+// Returns none for a line that can't be understood.
+fn record_in(line: Str) -> Record? {
+  (first, rest) = book.parts(line).1.cut(',')
+  speed = try Tempo.of(try number_after("tempo ", first))
+  Record { tempo: speed, standing: try standing_in((try rest).trim()) }
+}
+
+fn standing_in(text: Str) -> Standing? {
+  words = text.words().list()
+  if words.first() == "stumbled" {
+    var chunks = List<Size>()
+    for word in words[1..] { chunks.push(try Size.of(try word.parse_digits(10) - 1)) }
+    return :stumbled(chunks)
+  }
+
+  (first, rest) = text.cut(',')
+  gap = try Gap.of(try number_after("gap ", first))
+  :scheduled(gap, try Date.parse(try (try rest).trim().strip_prefix("due ")))
+}
+
+fn number_after(name: Str, field: Str) -> Int? { (try field.strip_prefix(name)).parse_digits(10) }
+
+fn is_record_of(line: Str, kana: Str) -> Bool {
+  book.parts(line).0 == kana and record_in(line) is not none
+}
+
+// If a phrase has several lines, the last one counts.
+fn records_in(lines: [Text]) -> Records {
+  var records = Records()
+  for line in lines {
+    if record_in(line) is some(record) { records[book.parts(line).0] = record }
+  }
+
+  records
+}
+
+// A file that doesn't exist yet has no records.
+pub fn load(book_path: Path) -> Records {
+  contents = io.read_text(path_beside(book_path)) catch io.Error { reason: :missing, .. } { "" }
+  records_in(book.lines_of(contents))
+}
+
+fn apply(edit lines: List<Text>, kana: Str, update: Update) {
+  spec before = old lines
+
+  // The only line that can change is one that holds this phrase's record.
+  claim before.size <= lines.size <= before.size + 1
+  claim every at in 0..before.size { lines[at] == before[at] or is_record_of(before[at], kana) }
+
+  found = lines.find_last_where(line => is_record_of(line, kana))
+  current = if found is some(at) { record_in(lines[at]) } else { none }
+  line = line_for(kana, update.applied_to(current) else return)
+  if found is some(at) { lines[at] = line } else { lines.push(line) }
+}
+
+// Makes the update to what the file holds now, so that another prompter's records are kept.
+pub fn save(book_path: Path, kana: Str, update: Update) -> Records {
+  // One update replaces the file whole, or leaves it as it was.
+  claim never uses files except [io.update]
+  claim io.update.calls.size <= 1
+  claim if succeeds { io.update returned _ }
+  claim before io.update(written, _, _, _) { written == path_beside(book_path) }
+
+  path = path_beside(book_path)
+  var lines = List<Text>()
+  io.update(path, wait: book.longest_wait, contents => {
+    lines = book.lines_of((contents else []).utf8() else fail io.error(path, :not_utf8))
+    apply(edit lines, kana, update)
+    lines.map(line => "{line}\n").join("").into_bytes()
+  })
+
+  records_in(lines)
+}
