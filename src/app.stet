@@ -1,7 +1,10 @@
 // The state of the interface, and what the learner can do to it.
+import time { Date }
 import unicode
+import zone { Zone }
 import ./book { Change, Entry }
-import ./practice { Exit, Practice }
+import ./practice { Exit, Practice, Start }
+import ./progress { Progress }
 import ./tempo { Tempo }
 
 // A phrase that's being typed. `original` is none if it's a new one.
@@ -11,28 +14,49 @@ pub type Screen = listing | practicing(Practice) | editing(Draft) | deleting(Ent
 
 pub data App {
   entries: List<Entry>,
+  progress: Progress = Progress.new(),
+  // It's none if the machine's time zone isn't known.
+  time_zone: Zone?,
   selected: Size = 0,
   screen: Screen = :listing,
-  // The tempo carries over from one phrase to the next.
-  tempo: Tempo = tempo.starting_tempo,
+  // The tempo carries over from one new phrase to the next.
+  new_phrase_tempo: Tempo = tempo.starting_tempo,
   save_failure: Text? = none,
+}
+
+fn local_date(time_zone: Zone?) -> Date {
+  now = Clock.now()
+  if time_zone is some(known) { known.to_local(now).date } else { time.date(now) }
 }
 
 pub fn App.selected_entry(self) -> Entry? { @entries.get(@selected) }
 
 // A line with a mistake stays in the list, where its preview says what's wrong.
-pub fn App.start_practice(edit self) {
+pub fn App.start_practice(edit self, path: Path) {
   entry = @selected_entry() else return
   phrase = book.phrase_of(entry.text) catch _ { return }
-  @screen = :practicing(Practice.new(phrase, book.parts(entry.text).1, @tempo))
+  (kana, meaning) = book.parts(entry.text)
+  @progress.reload(path)
+  start = Start { kana, record: @progress.record_of(kana), date: local_date(@time_zone) }
+  speed = start.record?.tempo else @new_phrase_tempo
+  @screen = :practicing(Practice.new(phrase, meaning, start, speed))
 }
 
-pub fn App.end_practice(edit self, exit: Exit) {
-  if @screen is :practicing(ended) { @tempo = ended.drill.tempo }
+// Does nothing if no phrase is being practiced.
+pub fn App.save_practice(edit self, path: Path) {
+  if edit @screen is :practicing(current) {
+    if @progress.save(path, current.start.kana, current.update()) { current.has_been_saved = true }
+  }
+}
+
+pub fn App.end_practice(edit self, path: Path, exit: Exit) {
+  :practicing(ended) = @screen else return
+  if ended.start.record is none { @new_phrase_tempo = ended.drill.tempo }
+  @save_practice(path)
   @return_to_list()
   if exit is :to_next_phrase and @selected + 1 < @entries.size {
     @selected += 1
-    @start_practice()
+    @start_practice(path)
   }
 }
 

@@ -4,14 +4,18 @@
 import cli
 import io
 import screen_io { ScreenIo }
+import system
 import terminal
+import zone
 import extra/term_ui as ui
 import ./app { App }
 import ./book
+import ./record_file
 import ./view
 
-// Every write goes through `book.save`, which keeps the lines that it wasn't asked to change.
-claim never uses files except [files.read, book.save]
+// Every write goes through one of these saves, which keep the lines that they weren't asked to
+// change.
+claim never uses files except [files.read, book.save, record_file.save]
 
 // Prompts the rhythm and pitch of the Japanese phrases in FILE, for you to speak along.
 data Options { file: cli.File }
@@ -38,9 +42,16 @@ fn main() -> u8 {
   options = cli.read<Options>("prompter") catch e { return cli.report(e) }
   path = options.file.path()
   entries = book.load(path) catch e { return io.report(1, "prompter: can't read the phrases: {e}") }
-  var app = App { entries }
+  time_zone = some(zone.local(system.time_zone())) catch _ { none }
+  var app = App { entries, time_zone }
   ending = run_on_screen(edit app, path) catch e {
     return io.report(1, "prompter: can't use the terminal: {e}")
+  }
+
+  // Ctrl-C and signals leave a practice too.
+  app.save_practice(path)
+  if app.progress.save_failure is some(message) {
+    Log.line("prompter: {system.unquoted_line(message)}")
   }
 
   match ending {

@@ -1,4 +1,5 @@
 // These tests run the real main on a fake terminal. Time is simulated, so waiting takes no time.
+import clock { FakeClock }
 import sockets { FakeSignals }
 import system { FakeDisk, FakeEnv, FakeLog, FakeStdin, FakeStdout }
 import unix { FakeTerminal }
@@ -42,4 +43,42 @@ test "a file that isn't UTF-8 is refused" {
   run_as_written()
   Fs.files["book"] = [0x82, 0xcd]
   expect main() == 1 and Log.lines.any(line => line.contains("can't read the phrases"))
+}
+
+test "a stumble after the end is saved at Ctrl-C, or at a signal" {
+  run_as_written()
+  io.save("book", `おなか+が いた\い+です+か`)
+  Stdin.after(1s, "\r")
+  match each(none, some(unix.SignalKind.term), some(:hup)) {
+    some(signal) => {
+      Stdin.after(60s, " ")
+      Signals.after(62s, signal)
+    }
+    none => Stdin.after(60s, " \x03")
+  }
+
+  _ = main()
+  expect Stdout.out.contains("That's the whole phrase")
+  expect io.read_text("book.progress") == "おなか+が いた\\い+です+か = tempo 160, stumbled 2\n"
+}
+
+test "a save that fails at Ctrl-C is reported" {
+  run_as_written()
+  io.save("book", "はい")
+  Fs.free_bytes = 0
+  Stdin.after(1s, "\r \x03")
+  expect main() == 130 and Log.lines.any(line => line.contains("can't be saved"))
+}
+
+// The clock is at 20:00 UTC on 8 January 2027.
+test "today is the local date" with Clock = FakeClock { ms: 1_799_438_400_000 } {
+  run_as_written()
+  (setting, due) = each(("EST5", "2027-01-09"), ("JST-9", "2027-01-10"), ("?", "2027-01-09"))
+  Env.vars["TZ"] = setting
+  io.save("book", "はい")
+  Stdin.after(1s, "\r")
+  Stdin.after(60s, "\x03")
+  _ = main()
+  expect io.read_text("book.progress") == "はい = tempo 200, gap 1, due {due}\n"
+  expect Stdout.out.contains("dates are in UTC") == (setting == "?")
 }

@@ -1,27 +1,56 @@
 // The practice screen: the moving marker, and what the learner should do next.
+import time { Date }
 import extra/term_ui as ui
 import extra/tui { Color, Style }
 import ./drill { Drill }
 import ./phrase { Phrase }
+import ./record { Attempt, Record, Update }
 import ./staff { Cue }
 import ./tempo { Tempo }
+
+// What a practice is judged against, however long it goes on and however often it's saved.
+pub data Start { kana: Text, record: Record?, date: Date }
 
 pub type Practice {
   phrase: Phrase,
   meaning: Text,
+  pub readonly start: Start,
   pub readonly drill: Drill,
+  pub has_been_saved: Bool = false,
   is_paused: Bool = false,
   // How many times a key has started a count-in. The beat's timer starts afresh with each.
   restarts: Int = 0,
 }
 
-pub fn Practice.new(take phrase: Phrase, meaning: Str, speed: Tempo) -> Practice {
-  Practice { drill: Drill.new(phrase, speed), phrase, meaning }
+pub fn Practice.new(
+  take phrase: Phrase,
+  meaning: Str,
+  take start: Start,
+  speed: Tempo,
+) -> Practice {
+  Practice { drill: Drill.new(phrase, speed), phrase, meaning, start }
+}
+
+// What to save for the practice so far.
+pub fn Practice.update(self) -> Update {
+  attempt = Attempt {
+    tempo: @drill.tempo,
+    stumbles: @drill.stumbles,
+    has_reached_end: @drill.has_reached_end,
+  }
+
+  match record.judge(@start.record, @start.date, attempt) {
+    // Saved twice, a clean practice would clear a stumble that another prompter saved in between.
+    :record(after) if @has_been_saved and after.standing is :scheduled(_, _) =>
+      :only_tempo(after.tempo)
+    update => update
+  }
 }
 
 pub type Exit = to_list | to_next_phrase
+pub type Event = reached_end | left(Exit)
 
-pub fn Practice.show(edit self) -> Exit? {
+pub fn Practice.show(edit self) -> Event? {
   ui.row(gap: 2, () => {
     ui.label(@meaning, style: Style { bold: true }, width: :fill)
     ui.label("{@drill.tempo} beats a minute", style: Style { dim: true })
@@ -39,8 +68,9 @@ pub fn Practice.show(edit self) -> Exit? {
   ui.canvas((edit frame) => staff.draw(edit frame, @phrase.beats, @drill.chunks, cue))
 
   @pause_if_suspended()
-  @keep_time()
-  @handle_keys()
+  has_just_ended = @keep_time()
+  if @handle_keys() is some(exit) { return :left(exit) }
+  if has_just_ended { :reached_end } else { none }
 }
 
 fn Practice.is_finished(self) -> Bool { @drill.step is :finished }
@@ -53,11 +83,14 @@ fn Practice.pause_if_suspended(edit self) {
   })
 }
 
-// A new name makes a new timer, so the first beat at a new speed gets its full length.
-fn Practice.keep_time(edit self) {
-  if @is_paused or @is_finished() { return }
+// Returns true as the last pass ends.
+fn Practice.keep_time(edit self) -> Bool {
+  if @is_paused or @is_finished() { return false }
+
+  // A new name makes a new timer, so the first beat at a new speed gets its full length.
   length = @drill.beat_ms()
   if ui.every("beat {length} {@restarts}", Duration.from_ms(length)) { @drill.tick() }
+  @is_finished()
 }
 
 // Practice needs no letter keys, so it works while a Japanese input method is switched on.

@@ -14,8 +14,16 @@ const warning = Style { color: :red }
 pub fn show(edit state: App, path: Path) {
   ui.column(padding: (1, 0), () => {
     match edit state.screen {
-      :listing => phrase_list(edit state)
-      :practicing(practice) => if practice.show() is some(exit) { state.end_practice(exit) }
+      :listing => phrase_list(edit state, path)
+      :practicing(practice) => {
+        match practice.show() {
+          some(:reached_end) => state.save_practice(path)
+          some(:left(exit)) => state.end_practice(path, exit)
+          none => {}
+        }
+
+        show_record_failures(state)
+      }
       :editing(draft) => {
         if editor(edit draft) { state.save_draft(path) }
         show_save_failure(state)
@@ -28,7 +36,7 @@ pub fn show(edit state: App, path: Path) {
   })
 }
 
-fn phrase_list(edit state: App) {
+fn phrase_list(edit state: App, path: Path) {
   ui.panel("Phrases", height: :fill, padding: (1, 0), () => {
     if state.entries.is_empty() {
       return ui.text("There are no phrases yet. Press a to add one.")
@@ -41,9 +49,14 @@ fn phrase_list(edit state: App) {
     })
   })
 
+  show_record_failures(state)
+  if state.time_zone is none {
+    ui.text("The time zone isn't known, so dates are in UTC.", style: warning)
+  }
+
   if state.selected_entry() is some(entry) {
     preview(entry.text, :fixed(staff.line_height + 1))
-    if ui.is_pressed(:enter, help: "practice") { state.start_practice() }
+    if ui.is_pressed(:enter, help: "practice") { state.start_practice(path) }
     if ui.is_pressed(:char('e'), help: "edit") {
       state.screen = :editing(Draft { text: entry.text, original: entry })
     }
@@ -91,6 +104,10 @@ fn confirm_deletion(edit state: App, entry: Entry, path: Path) {
 
 fn show_save_failure(state: App) {
   if state.save_failure is some(message) { ui.text(message, style: warning) }
+}
+
+fn show_record_failures(state: App) {
+  for message in state.progress.failures() { ui.text(message, style: warning) }
 }
 
 // Draws a line of the book, or says what's wrong with it.

@@ -1,8 +1,12 @@
 // A Session runs the view with no terminal.
+import clock { FakeClock }
 import io
 import system { FakeDisk }
+import time
+import zone
 
-with Fs, Disk, FileInfo, FileControl = FakeDisk.new()
+with Fs, Disk, FileInfo, FileControl = FakeDisk.new(),
+  Clock = FakeClock { ms: noon_on(8), frozen: true }
 
 const up = "\x1b[A"
 const down = "\x1b[B"
@@ -23,7 +27,19 @@ type Learner { state: App, session: ui.Session }
 
 fn Learner.new(contents: Str) -> Learner {
   io.save("book", contents)
-  Learner { state: App { entries: book.load("book") }, session: ui.Session.new((80, 24)) }
+  Learner.start()
+}
+
+// Starts a prompter on the files as they are.
+fn Learner.start() -> Learner {
+  state = App { entries: book.load("book"), time_zone: zone.Zone.new_utc() }
+  Learner { state, session: ui.Session.new((80, 24)) }
+}
+
+// The day is in January 2027.
+fn noon_on(day: Int) -> Int {
+  date = time.Date.of(2027, 1, day) else panic("January has that day")
+  (date.start_of_day() + 12h).ms()
 }
 
 fn Learner.screen(edit self) -> Text {
@@ -431,4 +447,129 @@ test "the file loses only the phrases that were deleted or edited" (chores: Chor
 
     expect io.read_text("book").lines().map(line => copy line) == lines
   }
+}
+
+const yes = `は\い`
+const stomach = `おなか+が いた\い+です+か`
+const take_care = "おだいじに"
+const three_phrases = "{yes} = Yes\n{stomach}\n{take_care}\n"
+
+fn records() -> Text { io.read_text("book.progress") }
+
+fn Learner.with_records(contents: Str, lines: [Text]) -> Learner {
+  io.save("book.progress", lines.join("\n"))
+  Learner.new(contents)
+}
+
+fn Learner.play_to_end(edit self) {
+  while not @screen().contains("That's the whole phrase") { _ = @wait_a_beat() }
+}
+
+// Practices the selected phrase with no keys, and returns the list.
+fn Learner.practice_cleanly(edit self) -> Text {
+  _ = @press("\r")
+  @play_to_end()
+  @press(escape)
+}
+
+test "a practice is saved at its end, and judged afresh when it's left" {
+  var learner = Learner.new(stomach)
+  _ = learner.press("\r")
+  learner.play_to_end()
+  expect records() == "{stomach} = tempo 200, gap 1, due 2027-01-09\n"
+  (keys, saved) = each(
+    ("", "tempo 200, gap 1, due 2027-01-09"),
+    (up, "tempo 220, gap 1, due 2027-01-09"),
+    (right, "tempo 200, gap 1, due 2027-01-09"),
+    (" ", "tempo 160, stumbled 2"),
+  )
+
+  _ = learner.press(keys + escape)
+  expect records() == "{stomach} = {saved}\n" and io.read_text("book") == stomach
+}
+
+test "a practice that reaches its end twice counts once" {
+  var learner = Learner.with_records(stomach, ["{stomach} = tempo 200, gap 2, due 2027-01-08"])
+  _ = learner.press("\r")
+  learner.play_to_end()
+  _ = learner.press(right)
+  learner.play_to_end()
+  _ = learner.press("\r")
+  expect records() == "{stomach} = tempo 240, gap 4, due 2027-01-12\n"
+}
+
+test "a phrase starts at its record's tempo, and a new one at the last new one's" {
+  var learner =
+    Learner.with_records(three_phrases, ["{stomach} = tempo 320, gap 4, due 2027-01-11"])
+  _ = learner.press("\r" + up + up + escape)
+  expect learner.press(down + "\r").contains("320 beats a minute")
+  _ = learner.press(down + escape)
+  expect learner.press(down + "\r").contains("200 beats a minute")
+  expect records() == "{stomach} = tempo 300, gap 4, due 2027-01-11\n"
+}
+
+test "a practice that runs past midnight is judged by the day that it began on" {
+  (due, saved) = each(
+    ("2027-01-08", "tempo 240, gap 2, due 2027-01-10"),
+    ("2027-01-09", "tempo 200, gap 1, due 2027-01-09"),
+  )
+
+  var learner = Learner.with_records(yes, ["{yes} = tempo 200, gap 1, due {due}"])
+  _ = learner.press("\r")
+  Clock.ms = noon_on(9)
+  learner.play_to_end()
+  _ = learner.press(escape)
+  expect records() == "{yes} = {saved}\n"
+}
+
+test "two prompters keep each other's records, and a line that neither understands" {
+  var first = Learner.with_records(three_phrases, ["???"]), second = Learner.start()
+  _ = second.press(down + down + "\r")
+  _ = first.practice_cleanly()
+  second.play_to_end()
+  learned = "tempo 200, gap 1, due 2027-01-09"
+  expect records() == "???\n{yes} = {learned}\n{take_care} = {learned}\n"
+}
+
+test "for the same phrase, the later save wins" {
+  var stumbling = Learner.new(yes), clean = Learner.start()
+  _ = stumbling.press("\r ")
+  _ = clean.press("\r")
+  is_clean_later = each(false, true)
+  if is_clean_later { _ = stumbling.press(escape) }
+  clean.play_to_end()
+  _ = clean.press(escape)
+  if not is_clean_later { _ = stumbling.press(escape) }
+  expect records().contains(if is_clean_later { "200, gap 1" } else { "160, stumbled 1" })
+}
+
+test "leaving a phrase doesn't clear a stumble that another prompter has saved meanwhile" {
+  var first = Learner.with_records(yes, ["{yes} = tempo 400, gap 2, due 2027-01-08"])
+  var second = Learner.start()
+  _ = first.press("\r")
+  if each(false, true) { first.play_to_end() }
+  _ = second.press("\r " + escape)
+  _ = first.press(up + escape)
+  expect records() == "{yes} = tempo 420, stumbled 1\n"
+}
+
+test "a phrase that another prompter has practiced is no longer due in this one" {
+  var first = Learner.with_records(yes, ["{yes} = tempo 200, gap 2, due 2027-01-08"])
+  var second = Learner.start()
+  _ = second.screen()
+  _ = first.practice_cleanly()
+  Clock.ms = noon_on(9)
+  _ = second.practice_cleanly()
+  expect records() == "{yes} = tempo 240, gap 4, due 2027-01-12\n"
+}
+
+test "a save that fails is shown, and tried again when the phrase is left" {
+  var learner = Learner.with_records(yes, ["???"])
+  Fs.free_bytes = 0
+  _ = learner.press("\r")
+  learner.play_to_end()
+  expect learner.screen().contains("can't be saved") and records() == "???"
+  Fs.free_bytes = 1_000_000
+  expect not learner.press(escape).contains("can't be saved")
+  expect records() == "???\n{yes} = tempo 200, gap 1, due 2027-01-09\n"
 }
