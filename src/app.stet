@@ -5,6 +5,7 @@ import zone { Zone }
 import ./book { Change, Entry }
 import ./practice { Exit, Practice, Start }
 import ./progress { Progress }
+import ./review
 import ./tempo { Tempo }
 
 // A phrase that's being typed. `original` is none if it's a new one.
@@ -17,11 +18,31 @@ pub data App {
   progress: Progress = Progress.new(),
   // It's none if the machine's time zone isn't known.
   time_zone: Zone?,
+  // The list's date, and how many phrases are due on it. `refresh` works both out, since counting
+  // is too slow to do for every frame of a long book.
+  today: Date,
+  due_count: Size = 0,
   selected: Size = 0,
   screen: Screen = :listing,
   // The tempo carries over from one new phrase to the next.
   new_phrase_tempo: Tempo = tempo.starting_tempo,
   save_failure: Text? = none,
+}
+
+pub fn App.open(path: Path, take time_zone: Zone?) -> App {
+  var app = App { entries: book.load(path), today: local_date(time_zone), time_zone }
+  app.refresh(path)
+  app
+}
+
+fn App.refresh(edit self, path: Path) {
+  @progress.reload(path)
+  @today = local_date(@time_zone)
+  @due_count = review.count_due(@entries, @progress, @today)
+}
+
+pub fn App.keep_up_with_date(edit self, path: Path) {
+  if local_date(@time_zone) != @today { @refresh(path) }
 }
 
 fn local_date(time_zone: Zone?) -> Date {
@@ -53,11 +74,13 @@ pub fn App.end_practice(edit self, path: Path, exit: Exit) {
   :practicing(ended) = @screen else return
   if ended.start.record is none { @new_phrase_tempo = ended.drill.tempo }
   @save_practice(path)
-  @return_to_list()
+  @screen = :listing
   if exit is :to_next_phrase and @selected + 1 < @entries.size {
     @selected += 1
     @start_practice(path)
   }
+
+  if @screen is :listing { @return_to_list(path) }
 }
 
 // A draft with a mistake stays open, and its preview says what's wrong.
@@ -86,10 +109,11 @@ pub fn App.save(edit self, path: Path, change: Change) {
 
   @entries = saved.entries
   @selected = saved.nearest
-  @return_to_list()
+  @return_to_list(path)
 }
 
-pub fn App.return_to_list(edit self) {
+pub fn App.return_to_list(edit self, path: Path) {
   @screen = :listing
   @save_failure = none
+  @refresh(path)
 }

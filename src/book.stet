@@ -16,6 +16,11 @@ pub fn parts(line: Str) -> (Str, Str) {
 
 pub fn phrase_of(line: Str) -> Phrase { Phrase.read(parts(line).0) }
 
+pub fn is_refused(line: Str) -> Bool {
+  _ = phrase_of(line) catch _ { return true }
+  false
+}
+
 fn entries_of(lines: [Text]) -> List<Entry> {
   var entries = List<Entry>()
   for line_index, text in lines {

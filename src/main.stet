@@ -41,9 +41,11 @@ fn run_on_screen(edit app: App, path: Path) -> ui.Ending {
 fn main() -> u8 {
   options = cli.read<Options>("prompter") catch e { return cli.report(e) }
   path = options.file.path()
-  entries = book.load(path) catch e { return io.report(1, "prompter: can't read the phrases: {e}") }
   time_zone = some(zone.local(system.time_zone())) catch _ { none }
-  var app = App { entries, time_zone }
+  var app = App.open(path, time_zone) catch e {
+    return io.report(1, "prompter: can't read the phrases: {e}")
+  }
+
   ending = run_on_screen(edit app, path) catch e {
     return io.report(1, "prompter: can't use the terminal: {e}")
   }

@@ -1,4 +1,5 @@
 // What the screen shows, and what each key does.
+import time
 import extra/term_ui as ui
 import extra/tui { Run, Style }
 import ./app { App, Draft }
@@ -27,7 +28,7 @@ pub fn show(edit state: App, path: Path) {
       :editing(draft) => {
         if editor(edit draft) { state.save_draft(path) }
         show_save_failure(state)
-        if ui.is_pressed(:escape, help: "cancel") { state.return_to_list() }
+        if ui.is_pressed(:escape, help: "cancel") { state.return_to_list(path) }
       }
       :deleting(entry) => confirm_deletion(edit state, copy entry, path)
     }
@@ -37,15 +38,16 @@ pub fn show(edit state: App, path: Path) {
 }
 
 fn phrase_list(edit state: App, path: Path) {
-  ui.panel("Phrases", height: :fill, padding: (1, 0), () => {
+  // One timer for midnight would be late if the machine slept.
+  if ui.every("date", 1s) { state.keep_up_with_date(path) }
+
+  ui.panel("Phrases: {is_or_are(state.due_count)} due", height: :fill, padding: (1, 0), () => {
     if state.entries.is_empty() {
       return ui.text("There are no phrases yet. Press a to add one.")
     }
 
     state.selected = ui.list("phrases", state.entries.size, state.selected, at => {
-      (kana, meaning) = book.parts(state.entries[at].text)
-      runs = [Run { text: kana }, Run { text: "  {meaning}", style: faint }]
-      ui.styled_text(runs, wraps: false)
+      phrase_row(state, state.entries[at].text)
     })
   })
 
@@ -66,6 +68,35 @@ fn phrase_list(edit state: App, path: Path) {
 
   if ui.is_pressed(:char('a'), help: "add") { state.screen = :editing(Draft {}) }
   if ui.is_pressed(:char('q'), help: "quit") { ui.quit() }
+}
+
+fn is_or_are(count: Size) -> Text {
+  if count == 1 { "1 is" } else { "{count} are" }
+}
+
+// The status and tempo come first, so that it's the phrase that a long row cuts short.
+fn phrase_row(state: App, line: Str) {
+  (kana, meaning) = book.parts(line)
+  (status, speed) = status_and_tempo(state, line)
+  runs = [
+    Run { text: "{status.pad_end(10)} {speed.pad_start(3)}  ", style: Style { color: :cyan } },
+    Run { text: kana },
+    Run { text: "  {meaning}", style: faint },
+  ]
+
+  ui.styled_text(runs, wraps: false)
+}
+
+fn status_and_tempo(state: App, line: Str) -> (Text, Text) {
+  if book.is_refused(line) { return ("mistake", "") }
+  record = state.progress.record_of(book.parts(line).0) else return ("new", "")
+  status: Text = match record.standing {
+    :stumbled(_) => "stumbled"
+    :scheduled(_, _) if record.is_due(state.today) => "due"
+    :scheduled(_, due) => "in {time.days_between(state.today, due).with_noun("day", "days")}"
+  }
+
+  (status, "{record.tempo}")
 }
 
 const notation = [
@@ -99,7 +130,7 @@ fn confirm_deletion(edit state: App, entry: Entry, path: Path) {
   preview(entry.text, :fill)
   show_save_failure(state)
   if ui.is_pressed(:char('y'), help: "delete") { state.save(path, :remove(entry)) }
-  if ui.is_pressed(:escape, help: "keep") { state.return_to_list() }
+  if ui.is_pressed(:escape, help: "keep") { state.return_to_list(path) }
 }
 
 fn show_save_failure(state: App) {

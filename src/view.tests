@@ -2,7 +2,6 @@
 import clock { FakeClock }
 import io
 import system { FakeDisk }
-import time
 import zone
 
 with Fs, Disk, FileInfo, FileControl = FakeDisk.new(),
@@ -32,7 +31,7 @@ fn Learner.new(contents: Str) -> Learner {
 
 // Starts a prompter on the files as they are.
 fn Learner.start() -> Learner {
-  state = App { entries: book.load("book"), time_zone: zone.Zone.new_utc() }
+  state = App.open("book", zone.Zone.new_utc())
   Learner { state, session: ui.Session.new((80, 24)) }
 }
 
@@ -572,4 +571,88 @@ test "a save that fails is shown, and tried again when the phrase is left" {
   Fs.free_bytes = 1_000_000
   expect not learner.press(escape).contains("can't be saved")
   expect records() == "???\n{yes} = tempo 200, gap 1, due 2027-01-09\n"
+}
+
+// The first row of the list that has this text, with single spaces between its words.
+fn Learner.row(edit self, text: Str) -> Text {
+  screen = @screen()
+  line = screen.lines().first_where(line => line.contains(text)) else panic("{text} isn't listed")
+  line.replace("│", " ").words().list().join(" ")
+}
+
+test "a clean practice is listed, also after a restart, and a second that day changes nothing" {
+  var learner = Learner.new(three_phrases)
+  expect learner.screen().contains("0 are due") and learner.row(yes) == "new {yes} Yes"
+  expect learner.row(stomach) == "new {stomach}" and learner.row(take_care) == "new {take_care}"
+  _ = learner.press(down)
+  _ = learner.practice_cleanly()
+  expect learner.row(stomach) == "in 1 day 200 {stomach}"
+  learner = Learner.start()
+  expect learner.row(stomach) == "in 1 day 200 {stomach}"
+  screen = learner.press(down + "\r")
+  expect screen.contains("200 beats a minute") and screen.contains("last 1 of 2 chunks")
+  learner.play_to_end()
+  _ = learner.press(escape)
+  expect learner.row(stomach) == "in 1 day 200 {stomach}" and io.read_text("book") == three_phrases
+}
+
+test "a shared record is due once, and a refused or deleted line's isn't due" {
+  var learner = Learner.with_records("あ = one\n　あ　= two\nい\nう\nえ\nお熱\nか", [
+    "あ = tempo 200, gap 1, due 2027-01-08",
+    "い = tempo 60, stumbled 1",
+    "う = tempo 480, gap 4, due 2026-01-08",
+    "え = tempo 240, gap 32, due 2027-02-09",
+    "お熱 = tempo 200, stumbled 1",
+    "ん = tempo 200, stumbled 1",
+  ])
+
+  expect learner.screen().contains("3 are due")
+  expect ["one", "two", "い", "う", "え", "お", "か"].map(text => learner.row(text)) == [
+    "due 200 あ one",
+    "due 200 あ two",
+    "stumbled 60 い",
+    "due 480 う",
+    "in 32 days 240 え",
+    "mistake お熱",
+    "new か",
+  ]
+}
+
+test "a long row doesn't hide its status or tempo" {
+  kana = "あいうえお ".repeat(40).trim()
+  var learner = Learner.with_records("{kana} = {"long ".repeat(40)}", [
+    "{kana} = tempo 240, gap 16, due 2027-01-20",
+  ])
+
+  learner.session.resize((each(24, 40, 80), 24))
+  expect learner.screen().contains("in 12 days 240")
+}
+
+test "the list moves on to the next day by itself" {
+  var learner = Learner.with_records(yes, ["{yes} = tempo 200, gap 1, due 2027-01-09"])
+  expect learner.screen().contains("0 are due")
+  Clock.ms = noon_on(9)
+  expect learner.wait_a_beat() <= 1s
+  expect learner.screen().contains("1 is due") and learner.row(yes) == "due 200 {yes}"
+}
+
+test "a record belongs to the exact kana part, and outlives its line" {
+  record = "{yes} = tempo 240, gap 4, due 2027-01-12"
+  var learner = Learner.with_records(three_phrases, [record])
+  _ = learner.press("e, please\r")
+  expect learner.row("Yes") == "in 4 days 240 {yes} Yes, please"
+  learner = Learner.new("{stomach}\n{take_care}\n  {yes}\n")
+  expect learner.row(yes) == "in 4 days 240 {yes}"
+  _ = learner.press(down + down + "e\x7f\x7fい1\r")
+  expect learner.row("はい1") == "new はい1"
+  _ = learner.press("dya{yes}\r")
+  expect learner.row(yes) == "in 4 days 240 {yes}" and records() == record
+}
+
+test "records that can't be read are left as they are, and practice goes on" {
+  Fs.files["book.progress"] = [0x82, 0xcd]
+  var learner = Learner.new(three_phrases)
+  expect learner.screen().contains("The records can't be read")
+  expect learner.practice_cleanly().contains("The records can't be read")
+  expect Fs.files["book.progress"] == [0x82, 0xcd]
 }
