@@ -31,15 +31,19 @@ pub fn Practice.new(
   Practice { drill: Drill.new(phrase, speed), phrase, meaning, start }
 }
 
-// What to save for the practice so far.
-pub fn Practice.update(self) -> Update {
+fn Practice.judge(self) -> Update {
   attempt = Attempt {
     tempo: @drill.tempo,
     stumbles: @drill.stumbles,
     has_reached_end: @drill.has_reached_end,
   }
 
-  match record.judge(@start.record, @start.date, attempt) {
+  record.judge(@start.record, @start.date, attempt)
+}
+
+// What to save for the practice so far.
+pub fn Practice.update(self) -> Update {
+  match @judge() {
     // Saved twice, a clean practice would clear a stumble that another prompter saved in between.
     :record(after) if @has_been_saved and after.standing is :scheduled(_, _) =>
       :only_tempo(after.tempo)
@@ -63,6 +67,7 @@ pub fn Practice.show(edit self) -> Event? {
     pass: @drill.pass(),
     marker: if @is_finished() { none } else { @drill.marker },
     color: @color(),
+    stumbles: record.stumbles_of(@judge().applied_to(@start.record)),
   }
 
   ui.canvas((edit frame) => staff.draw(edit frame, @phrase.beats, @drill.chunks, cue))

@@ -20,8 +20,8 @@ const line_gap = 1
 
 const faint = Style { dim: true }
 
-// What to pick out: the beats outside `pass` are faint.
-pub data Cue { pass: Span, marker: Marker? = none, color: Color = :cyan }
+// What to pick out: the beats outside `pass` are faint, and the chunks in `stumbles` have a `!`.
+pub data Cue { pass: Span, marker: Marker? = none, color: Color = :cyan, stumbles: List<Size> = [] }
 
 // Breaks the phrase into lines between chunks. Only a chunk that's wider than a line is cut.
 fn break_lines(spans: [Span], beats_per_line: Size) -> List<Span> {
@@ -81,10 +81,16 @@ fn draw_line(edit frame: Frame, beats: [Beat], spans: [Span], line: Span, cue: C
   for at in line.start..line.end {
     column = margin + (at - line.start) * beat_width
     style = if cue.pass.has(at) { Style { color: cue.color } } else { faint }
-    chunk = spans.first_where(span => span.has(at)) else panic("every beat is in a chunk")
+    chunk = spans.find_where(span => span.has(at)) else panic("every beat is in a chunk")
     draw_pitch(edit frame, column, beats, at, style)
     draw_sound(edit frame, column, beats[at], Style { dim: style.dim })
-    frame.put(column, chunk_row, bracket_piece(chunk, at), style)
+    frame.put(column, chunk_row, bracket_piece(spans[chunk], at), style)
+
+    // A chunk that's cut has it on each of its lines, since the others may be out of sight.
+    if at == max(spans[chunk].start, line.start) and cue.stumbles.has(chunk) {
+      frame.put(column + 2, chunk_row, "!", Style { color: :red, bold: true })
+    }
+
     draw_marker(edit frame, column, beats[at], at, cue)
   }
 }

@@ -1,9 +1,9 @@
 import ./phrase { Phrase }
 
-fn drawn(text: Str, size: (Int, Int), marker: Marker? = none) -> List<Text> {
+fn drawn(text: Str, size: (Int, Int), marker: Marker? = none, stumbles: [Size] = []) -> List<Text> {
   beats = Phrase.read(text).beats
   var frame = Frame.new(size)
-  cue = Cue { pass: Span { start: 0, end: beats.size }, marker }
+  cue = Cue { pass: Span { start: 0, end: beats.size }, marker, stumbles: copy stumbles }
   draw(edit frame, beats, chunks.split(beats), cue)
   frame.text().lines().map(line => "{line.trim_end()}")
 }
@@ -28,6 +28,13 @@ test "the count-in is at the first beat, and a word's final drop is an arrow" {
     "       ne  tsu",
     "      └───────┘",
   ]
+}
+
+test "a stumbled chunk has a ! in its bracket, on each line that it's on" {
+  expect drawn("え あいうえおか", (60, 6), stumbles: [0, 7])[chunk_row]
+    == "      └!─┘ └───────────────────────────┘"
+  cut = drawn("あいうえおかきく", (30, 13), stumbles: [0])
+  expect cut[chunk_row] == "      └!──────────────────────" and cut[12] == "     ──!───────────┘"
 }
 
 fn kana_lines(lines: [Text]) -> List<Text> {

@@ -5,6 +5,8 @@ import extra/tui { Run, Style }
 import ./app { App, Draft }
 import ./book { Entry }
 import ./chunks { Span }
+import ./progress { Progress }
+import ./record
 import ./staff { Cue }
 
 const faint = Style { dim: true }
@@ -26,7 +28,7 @@ pub fn show(edit state: App, path: Path) {
         show_record_failures(state)
       }
       :editing(draft) => {
-        if editor(edit draft) { state.save_draft(path) }
+        if editor(edit draft, state.progress) { state.save_draft(path) }
         show_save_failure(state)
         if ui.is_pressed(:escape, help: "cancel") { state.return_to_list(path) }
       }
@@ -57,7 +59,7 @@ fn phrase_list(edit state: App, path: Path) {
   }
 
   if state.selected_entry() is some(entry) {
-    preview(entry.text, :fixed(staff.line_height + 1))
+    preview(entry.text, state.progress, :fixed(staff.line_height + 1))
     if ui.is_pressed(:enter, help: "practice") { state.start_practice(path) }
     if ui.is_pressed(:char('e'), help: "edit") {
       state.screen = :editing(Draft { text: entry.text, original: entry })
@@ -107,7 +109,7 @@ const notation = [
 ]
 
 // Returns true at Enter.
-fn editor(edit draft: Draft) -> Bool {
+fn editor(edit draft: Draft, progress: Progress) -> Bool {
   var is_submitted = false
   ui.panel("Type a phrase in kana, and Enter to save it", padding: (1, 0), () => {
     is_submitted = ui.text_input("phrase", edit draft.text)
@@ -121,13 +123,13 @@ fn editor(edit draft: Draft) -> Bool {
   }
 
   ui.label("")
-  if draft.text.is_empty() { ui.spacer() } else { preview(draft.text, :fill) }
+  if draft.text.is_empty() { ui.spacer() } else { preview(draft.text, progress, :fill) }
   is_submitted
 }
 
 fn confirm_deletion(edit state: App, entry: Entry, path: Path) {
   ui.panel("Delete this phrase?", padding: (1, 0), () => ui.label(entry.text))
-  preview(entry.text, :fill)
+  preview(entry.text, state.progress, :fill)
   show_save_failure(state)
   if ui.is_pressed(:char('y'), help: "delete") { state.save(path, :remove(entry)) }
   if ui.is_pressed(:escape, help: "keep") { state.return_to_list(path) }
@@ -142,13 +144,14 @@ fn show_record_failures(state: App) {
 }
 
 // Draws a line of the book, or says what's wrong with it.
-fn preview(line: Str, height: ui.Length) {
+fn preview(line: Str, progress: Progress, height: ui.Length) {
   ui.column(height: height, () => {
     phrase = book.phrase_of(line) catch problem {
       return ui.text(problem.explain(), style: warning)
     }
 
-    cue = Cue { pass: Span { start: 0, end: phrase.beats.size } }
+    stumbles = record.stumbles_of(progress.record_of(book.parts(line).0))
+    cue = Cue { pass: Span { start: 0, end: phrase.beats.size }, stumbles }
     ui.canvas((edit frame) => staff.draw(edit frame, phrase.beats, chunks.split(phrase.beats), cue))
   })
 }

@@ -656,3 +656,57 @@ test "records that can't be read are left as they are, and practice goes on" {
   expect learner.practice_cleanly().contains("The records can't be read")
   expect Fs.files["book.progress"] == [0x82, 0xcd]
 }
+
+// Whether each bracket on the screen has a `!`, from left to right.
+fn Learner.marks(edit self) -> List<Bool> {
+  screen = @screen()
+  brackets = screen.lines().last_where(line => line.contains(" └")) else panic("it's drawn")
+  brackets.words().map(bracket => bracket.contains("!"))
+}
+
+test "stumbles are marked until a clean practice, and a moved loop takes its mark along" {
+  var learner = Learner.with_records(stomach, ["{stomach} = tempo 240, gap 4, due 2027-01-11"])
+  expect learner.row(stomach) == "in 3 days 240 {stomach}" and learner.marks() == [false, false]
+  _ = learner.press("\r")
+  while not learner.screen().contains("Say the whole phrase") { _ = learner.wait_a_beat() }
+  while learner.marked_letters() != some("ta") { _ = learner.wait_a_beat() }
+  _ = learner.press(" ")
+  expect learner.marks() == [false, true]
+  _ = learner.press(left)
+  expect learner.marks() == [true, false]
+  _ = learner.press(escape)
+  expect learner.row(stomach) == "stumbled 240 {stomach}" and learner.marks() == [true, false]
+
+  learner = Learner.start()
+  expect learner.row(stomach) == "stumbled 240 {stomach}" and learner.marks() == [true, false]
+  _ = learner.press("\r ")
+  learner.play_to_end()
+  _ = learner.press(escape)
+  expect learner.row(stomach) == "stumbled 240 {stomach}" and learner.marks() == [true, true]
+
+  _ = learner.practice_cleanly()
+  expect learner.row(stomach) == "in 1 day 240 {stomach}" and learner.marks() == [false, false]
+}
+
+test "a moved loop leaves the mark of an earlier practice's stumble" {
+  var learner = Learner.with_records(stomach, ["{stomach} = tempo 160, stumbled 2"])
+  _ = learner.press("\r" + left + " " + left)
+  expect learner.marks() == [true, true]
+  _ = learner.press(right)
+  expect learner.marks() == [false, true]
+}
+
+test "a mark is drawn in the practice, the editor and the question before deleting" {
+  var learner = Learner.with_records(stomach, ["{stomach} = tempo 160, stumbled 1"])
+  _ = learner.press(each("\r", "e", "d", "a{stomach} = Again"))
+  expect learner.marks() == [true, false]
+}
+
+test "the marks go at a clean end, and come back with a stumble after it" {
+  var learner = Learner.with_records(stomach, ["{stomach} = tempo 160, stumbled 1"])
+  _ = learner.press("\r")
+  learner.play_to_end()
+  expect learner.marks() == [false, false]
+  _ = learner.press(" " + escape)
+  expect learner.row(stomach) == "stumbled 160 {stomach}" and learner.marks() == [true, true]
+}
