@@ -52,6 +52,7 @@ fn main() -> u8 {
 
   // Ctrl-C and signals leave a practice too.
   app.save_practice(path)
+  app.progress.retry_stumbles(path)
   if app.progress.save_failure is some(message) {
     Log.line("prompter: {system.unquoted_line(message)}")
   }

@@ -70,6 +70,16 @@ test "a save that fails at Ctrl-C is reported" {
   expect main() == 130 and Log.lines.any(line => line.contains("can't be saved"))
 }
 
+test "a stumble that couldn't be saved is tried again on quitting" {
+  run_as_written()
+  io.save("book", "はい")
+  Fs.failing_changes = [0]
+  Stdin.after(1s, "\r \x1b")
+  Stdin.after(2s, "q")
+  expect main() == 0 and Stdout.out.contains("can't be saved") and Log.lines.is_empty()
+  expect io.read_text("book.progress") == "はい = tempo 160, stumbled 1\n"
+}
+
 // The clock is at 20:00 UTC on 8 January 2027.
 test "today is the local date" with Clock = FakeClock { ms: 1_799_438_400_000 } {
   run_as_written()

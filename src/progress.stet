@@ -5,13 +5,17 @@ import ./record_file { Records }
 pub type Progress {
   // It's frozen because the state of the interface is copied at every key and beat.
   saved: Frozen<Records> = Frozen.of(Records()),
+  // A stumbled phrase has to stay due even if its save fails, so its record waits here.
+  unsaved_stumbles: Records = Records(),
   read_failure: Text? = none,
   pub readonly save_failure: Text? = none,
 }
 
 pub fn Progress.new() -> Progress { Progress {} }
 
-pub fn Progress.record_of(self, kana: Str) -> Record? { @saved.get(kana) }
+pub fn Progress.record_of(self, kana: Str) -> Record? {
+  @unsaved_stumbles.get(kana) else @saved.get(kana)
+}
 
 pub fn Progress.failures(self) -> List<Text> {
   [@read_failure, @save_failure].filter_map(failure => failure)
@@ -29,7 +33,32 @@ pub fn Progress.reload(edit self, book_path: Path) {
 
 // Returns false if the save failed.
 pub fn Progress.save(edit self, book_path: Path, kana: Str, update: Update) -> Bool {
-  if update is :nothing { return true }
+  var owed = update
+  if @unsaved_stumbles.swap_remove(kana) is some(had) and update.applied_to(had) is some(record) {
+    owed = :record(record)
+  }
+
+  if owed is :nothing { return true }
+  if @write(book_path, kana, owed) {
+    @retry_stumbles(book_path)
+    return true
+  }
+
+  if owed is :record(record) and record.standing is :stumbled(_) {
+    @unsaved_stumbles[kana] = record
+  }
+
+  false
+}
+
+pub fn Progress.retry_stumbles(edit self, book_path: Path) {
+  for kana, record in copy @unsaved_stumbles {
+    if not @write(book_path, kana, :record(record)) { return }
+    _ = @unsaved_stumbles.swap_remove(kana)
+  }
+}
+
+fn Progress.write(edit self, book_path: Path, kana: Str, update: Update) -> Bool {
   records = record_file.save(book_path, kana, update) catch e {
     @save_failure = "The records can't be saved: {e}"
     return false

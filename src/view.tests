@@ -710,3 +710,28 @@ test "the marks go at a clean end, and come back with a stumble after it" {
   _ = learner.press(" " + escape)
   expect learner.row(stomach) == "stumbled 160 {stomach}" and learner.marks() == [true, true]
 }
+
+test "a stumble that can't be saved stays due, and is saved with the next record" {
+  before = "{yes} = tempo 240, gap 4, due 2027-01-11"
+  var learner = Learner.with_records(three_phrases, [before])
+  Fs.free_bytes = 0
+  _ = learner.press("\r " + escape)
+  screen = learner.press("\r" + up + escape)
+  expect screen.contains("can't be saved") and screen.contains("1 is due")
+  expect learner.row(yes) == "stumbled 260 {yes} Yes" and records() == before
+  Fs.free_bytes = 1_000_000
+  _ = learner.press(down)
+  expect not learner.practice_cleanly().contains("can't be saved")
+  expect records()
+    == "{yes} = tempo 260, stumbled 1\n{stomach} = tempo 200, gap 1, due 2027-01-09\n"
+}
+
+test "a clean practice clears a stumble that couldn't be saved" {
+  var learner = Learner.new(yes)
+  Fs.free_bytes = 0
+  _ = learner.press("\r " + escape)
+  Fs.free_bytes = 1_000_000
+  _ = learner.practice_cleanly()
+  expect learner.row(yes) == "in 1 day 160 {yes}"
+  expect records() == "{yes} = tempo 160, gap 1, due 2027-01-09\n"
+}
