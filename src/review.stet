@@ -1,8 +1,10 @@
-// Which of the book's phrases are due.
+// Which of the book's phrases are due, and the order that a review takes them in.
 import time { Date }
 import ./book { Entry }
 import ./progress { Progress }
 import ./record { Record }
+
+const most_new_phrases = 5
 
 // A phrase that can be practiced, at the first row that has its kana part.
 data Listed { row: Size, record: Record? }
@@ -31,4 +33,26 @@ fn due_phrases(entries: [Entry], progress: Progress, today: Date) -> List<Listed
 
 pub fn count_due(entries: [Entry], progress: Progress, today: Date) -> Size {
   due_phrases(entries, progress, today).size
+}
+
+// A stumbled phrase has no date.
+fn due_date(record: Record?) -> Date? {
+  if record?.standing is some(:scheduled(_, due)) { due } else { none }
+}
+
+pub fn rows_to_review(entries: [Entry], progress: Progress, today: Date) -> List<Size> {
+  // Stumbled phrases come before any date, and the sort keeps ties in book order.
+  due = due_phrases(entries, progress, today).sorted_by(listed => {
+    date = due_date(listed.record)
+    (date is not none, date else today)
+  })
+
+  new = phrases_where(entries, progress, record => record is none)
+  due.map(listed => listed.row) + new.first_items(most_new_phrases).map(listed => listed.row)
+}
+
+pub fn next_due_date(entries: [Entry], progress: Progress) -> Date? {
+  phrases_where(entries, progress, record => record is not none)
+    .filter_map(listed => due_date(listed.record))
+    .min()
 }
