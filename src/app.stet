@@ -5,13 +5,16 @@ import zone { Zone }
 import ./book { Change, Entry }
 import ./practice { Exit, Practice, Start }
 import ./progress { Progress }
-import ./review
+import ./review { Review }
 import ./tempo { Tempo }
 
 // A phrase that's being typed. `original` is none if it's a new one.
 pub data Draft { text: Text = "", original: Entry? = none }
 
 pub type Screen = listing | practicing(Practice) | editing(Draft) | deleting(Entry)
+
+// What the list says after `r`, until the learner leaves it.
+pub type Notice = reviewed(reached_end: Size) | nothing_to_review(next_due: Date?)
 
 pub data App {
   entries: List<Entry>,
@@ -24,6 +27,8 @@ pub data App {
   due_count: Size = 0,
   selected: Size = 0,
   screen: Screen = :listing,
+  review: Review? = none,
+  notice: Notice? = none,
   // The tempo carries over from one new phrase to the next.
   new_phrase_tempo: Tempo = tempo.starting_tempo,
   save_failure: Text? = none,
@@ -42,7 +47,9 @@ fn App.refresh(edit self, path: Path) {
 }
 
 pub fn App.keep_up_with_date(edit self, path: Path) {
-  if local_date(@time_zone) != @today { @refresh(path) }
+  if local_date(@time_zone) == @today { return }
+  @refresh(path)
+  if @notice is some(:nothing_to_review(_)) { @notice = none }
 }
 
 fn local_date(time_zone: Zone?) -> Date {
@@ -60,7 +67,7 @@ pub fn App.start_practice(edit self, path: Path) {
   @progress.reload(path)
   start = Start { kana, record: @progress.record_of(kana), date: local_date(@time_zone) }
   speed = start.record?.tempo else @new_phrase_tempo
-  @screen = :practicing(Practice.new(phrase, meaning, start, speed))
+  @screen = :practicing(Practice.new(phrase, meaning, start, speed, @review?.place()))
 }
 
 // Does nothing if no phrase is being practiced.
@@ -73,14 +80,41 @@ pub fn App.save_practice(edit self, path: Path) {
 pub fn App.end_practice(edit self, path: Path, exit: Exit) {
   :practicing(ended) = @screen else return
   if ended.start.record is none { @new_phrase_tempo = ended.drill.tempo }
+  if edit @review is some(current) { current.count(ended.drill.has_reached_end) }
   @save_practice(path)
   @screen = :listing
+  if @review.take() is some(current) {
+    if exit is :to_next_phrase and current.done < current.rows.size {
+      return @go_on_with(path, current)
+    }
+
+    @return_to_list(path)
+    @notice = :reviewed(current.reached_end)
+    return
+  }
+
   if exit is :to_next_phrase and @selected + 1 < @entries.size {
     @selected += 1
     @start_practice(path)
   }
 
   if @screen is :listing { @return_to_list(path) }
+}
+
+pub fn App.start_review(edit self, path: Path) {
+  @refresh(path)
+  rows = review.rows_to_review(@entries, @progress, @today)
+  if rows.is_empty() {
+    @notice = :nothing_to_review(review.next_due_date(@entries, @progress))
+  } else {
+    @go_on_with(path, Review { rows })
+  }
+}
+
+fn App.go_on_with(edit self, path: Path, take current: Review) {
+  @selected = current.rows[current.done]
+  @review = current
+  @start_practice(path)
 }
 
 // A draft with a mistake stays open, and its preview says what's wrong.
@@ -115,5 +149,6 @@ pub fn App.save(edit self, path: Path, change: Change) {
 pub fn App.return_to_list(edit self, path: Path) {
   @screen = :listing
   @save_failure = none
+  @notice = none
   @refresh(path)
 }

@@ -133,6 +133,15 @@ pub fn Drill.new(phrase: Phrase, tempo: Tempo) -> Drill {
   Drill { chunks: spans, newest: spans.size - 1, tempo, spoken: spans.size - 1 }
 }
 
+// Begins with the whole phrase, for a review of one that's already known.
+pub fn Drill.at_last_stage(phrase: Phrase, tempo: Tempo) -> Drill {
+  claim result.chunks == chunks.split(phrase.beats) and result.newest == 0
+  claim result.step == :building(0) and result.marker == :counting(3) and result.tempo == tempo
+  claim result.stumbles.is_empty() and not result.has_reached_end
+
+  Drill { chunks: chunks.split(phrase.beats), newest: 0, tempo, spoken: 0 }
+}
+
 // The beats that this pass goes through.
 pub fn Drill.pass(self) -> Span {
   // Whatever the step, a pass begins where a chunk does.

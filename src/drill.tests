@@ -41,6 +41,16 @@ test "a phrase of one beat is said twice, and then nothing moves" {
   expect drill == finished
 }
 
+test "the last stage is the whole phrase twice, and a stumble there loops as usual" {
+  var drill = Drill.at_last_stage(Phrase.read(three_chunks), 120)
+  var stumbling = copy drill
+  expect drill.play_to_end() == ["0-12 at 500", "0-12 at 500"]
+  stumbling.tick_until(9)
+  stumbling.mark_stumble()
+  expect stumbling.play_to_end()[2..]
+    == ["9-12 at 833", "4-12 at 625", "0-12 at 500", "0-12 at 500"]
+}
+
 test "a pass is counted in" {
   var drill = drill_of("はい")
   for expected in [

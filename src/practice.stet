@@ -14,6 +14,8 @@ pub data Start { kana: Text, record: Record?, date: Date }
 pub type Practice {
   phrase: Phrase,
   meaning: Text,
+  // Such as `2 of 8`. It's none outside a review.
+  place_in_review: Text?,
   pub readonly start: Start,
   pub readonly drill: Drill,
   pub has_been_saved: Bool = false,
@@ -27,8 +29,21 @@ pub fn Practice.new(
   meaning: Str,
   take start: Start,
   speed: Tempo,
+  take place_in_review: Text?,
 ) -> Practice {
-  Practice { drill: Drill.new(phrase, speed), phrase, meaning, start }
+  // Only a review skips the building, and only of a phrase that's neither new nor stumbled.
+  claim result.drill.newest
+    == if place_in_review is none
+        or start.record is none
+        or start.record?.standing is some(:stumbled(_)) {
+          result.drill.chunks.size - 1
+        } else {
+          0
+        }
+
+  is_known = place_in_review is not none and start.record?.standing is some(:scheduled(_, _))
+  drill = if is_known { Drill.at_last_stage(phrase, speed) } else { Drill.new(phrase, speed) }
+  Practice { drill, phrase, meaning, place_in_review, start }
 }
 
 fn Practice.judge(self) -> Update {
@@ -57,6 +72,7 @@ pub type Event = reached_end | left(Exit)
 pub fn Practice.show(edit self) -> Event? {
   ui.row(gap: 2, () => {
     ui.label(@meaning, style: Style { bold: true }, width: :fill)
+    if @place_in_review is some(place) { ui.label(place) }
     ui.label("{@drill.tempo} beats a minute", style: Style { dim: true })
   })
 

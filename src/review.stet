@@ -56,3 +56,14 @@ pub fn next_due_date(entries: [Entry], progress: Progress) -> Date? {
     .filter_map(listed => due_date(listed.record))
     .min()
 }
+
+// A review that's under way. The book can't be changed during one, so its rows stay right.
+pub data Review { rows: List<Size>, done: Size = 0, reached_end: Size = 0 }
+
+// Counts a phrase that the learner has left.
+pub fn Review.count(edit self, has_reached_end: Bool) {
+  @done += 1
+  if has_reached_end { @reached_end += 1 }
+}
+
+pub fn Review.place(self) -> Text { "{@done + 1} of {@rows.size}" }

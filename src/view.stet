@@ -2,7 +2,7 @@
 import time
 import extra/term_ui as ui
 import extra/tui { Run, Style }
-import ./app { App, Draft }
+import ./app { App, Draft, Notice }
 import ./book { Entry }
 import ./chunks { Span }
 import ./progress { Progress }
@@ -53,6 +53,7 @@ fn phrase_list(edit state: App, path: Path) {
     })
   })
 
+  if state.notice is some(notice) { ui.text(notice_text(notice, state.due_count)) }
   show_record_failures(state)
   if state.time_zone is none {
     ui.text("The time zone isn't known, so dates are in UTC.", style: warning)
@@ -68,8 +69,20 @@ fn phrase_list(edit state: App, path: Path) {
     if ui.is_pressed(:char('d'), help: "delete") { state.screen = :deleting(entry) }
   }
 
+  if ui.is_pressed(:char('r'), help: "review") { state.start_review(path) }
   if ui.is_pressed(:char('a'), help: "add") { state.screen = :editing(Draft {}) }
   if ui.is_pressed(:char('q'), help: "quit") { ui.quit() }
+}
+
+fn notice_text(notice: Notice, due_count: Size) -> Text {
+  match notice {
+    :reviewed(count) => {
+      their = if count == 1 { "its" } else { "their" }
+      "In that review, {count} reached {their} end, and {is_or_are(due_count)} still due."
+    }
+    :nothing_to_review(some(date)) => "There's nothing to review, and nothing is due until {date}."
+    :nothing_to_review(none) => "There's nothing to review."
+  }
 }
 
 fn is_or_are(count: Size) -> Text {
