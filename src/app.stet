@@ -5,6 +5,7 @@ import zone { Zone }
 import ./book { Change, Entry }
 import ./practice { Exit, Practice, Start }
 import ./progress { Progress }
+import ./record_file
 import ./review { Review }
 import ./tempo { Tempo }
 
@@ -61,6 +62,8 @@ pub fn App.selected_entry(self) -> Entry? { @entries.get(@selected) }
 
 // A line with a mistake stays in the list, where its preview says what's wrong.
 pub fn App.start_practice(edit self, path: Path) {
+  claim never uses files except [files.read]
+
   entry = @selected_entry() else return
   phrase = book.phrase_of(entry.text) catch _ { return }
   (kana, meaning) = book.parts(entry.text)
@@ -72,12 +75,17 @@ pub fn App.start_practice(edit self, path: Path) {
 
 // Does nothing if no phrase is being practiced.
 pub fn App.save_practice(edit self, path: Path) {
+  // Practicing never changes the book.
+  claim never uses files except [files.read, record_file.save]
+
   if edit @screen is :practicing(current) {
     if @progress.save(path, current.start.kana, current.update()) { current.has_been_saved = true }
   }
 }
 
 pub fn App.end_practice(edit self, path: Path, exit: Exit) {
+  claim never uses files except [files.read, record_file.save]
+
   :practicing(ended) = @screen else return
   if ended.start.record is none { @new_phrase_tempo = ended.drill.tempo }
   if edit @review is some(current) { current.count(ended.drill.has_reached_end) }
@@ -102,6 +110,8 @@ pub fn App.end_practice(edit self, path: Path, exit: Exit) {
 }
 
 pub fn App.start_review(edit self, path: Path) {
+  claim never uses files except [files.read]
+
   @refresh(path)
   rows = review.rows_to_review(@entries, @progress, @today)
   if rows.is_empty() {

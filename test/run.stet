@@ -8,7 +8,9 @@ import extra/tui
 
 type Running { child: exec.Child, screen: tui.Pane }
 
-fn Running.new() -> Running {
+fn Running.new() -> Running { Running.on("book.txt") }
+
+fn Running.on(book: Path) -> Running {
   program = settings.program("PROGRAM") else panic("PROGRAM isn't set")
   options = exec.Start {
     input: :terminal,
@@ -18,7 +20,8 @@ fn Running.new() -> Running {
     input_permit: exec.any_input(),
   }
 
-  :started(child) = exec.start("{program} book.txt", options) else panic("it didn't start")
+  :started(child) = exec.start("{program} {exec.any_argument(book.display())}", options)
+    else panic("it didn't start")
   Running { child, screen: tui.Pane.new(80, 24, 0) }
 }
 
@@ -47,11 +50,17 @@ fn Running.press(edit self, keys: Str, then_shows: Str) {
 
 fn Running.quit(edit self) {
   @press("\x1b", then_shows: "Phrases")
-  @send("q")
+  @end_with("q", 0)
+}
+
+fn Running.end_with(edit self, keys: Str, exit_code: u8) {
+  @send(keys)
 
   // Read to the end, since it can't end while the terminal's buffer is full.
   while @next_output() is not none {}
-  if not exec.wait_for_end(@child) is :exited(0) { panic("it didn't end cleanly") }
+  if not (exec.wait_for_end(@child) is :exited(code) and code == exit_code) {
+    panic("it didn't end cleanly")
+  }
 }
 
 fn first_session() {
@@ -83,7 +92,49 @@ fn huge_book() {
   prompter.quit()
 }
 
+// The fake disk doesn't apply the program's limits, so only this shows that they allow the records
+// of a book that's outside the working folder.
+fn records_in_another_folder() {
+  io.with_temp_folder(folder => {
+    book: Path = "{folder}/ward.txt"
+    io.save(book, "はい1\n")
+    var prompter = Running.on(book)
+    prompter.wait_for("new")
+    prompter.press("r", then_shows: "1 of 1")
+    prompter.end_with(" \x03", 130)
+    if io.read_text("{book}.progress") != "はい1 = tempo 160, stumbled 1\n" {
+      panic("the stumble wasn't saved")
+    }
+
+    prompter = Running.on(book)
+    prompter.wait_for("stumbled   160")
+    prompter.end_with("q", 0)
+  })
+}
+
+// Every one of these phrases is different, and due.
+fn huge_review() {
+  sounds = "あいうえおかきくけこ".char_list()
+  phrases = List.filled_by(50_000, at => {
+    at.zero_pad(5).bytes.map(digit => "{sounds[digit - '0']}").join("")
+  })
+
+  io.save("book.txt", phrases.join("\n"))
+  records = phrases.map(kana => "{kana} = tempo 480, gap 1, due 2020-01-01")
+  io.save("book.txt.progress", records.join("\n"))
+  var prompter = Running()
+  prompter.wait_for("50000 are due")
+  prompter.press("r", then_shows: "1 of 50000")
+  prompter.wait_for("That's the whole phrase")
+  prompter.press("\r", then_shows: "2 of 50000")
+  prompter.press("\x1b", then_shows: "1 reached its end, and 49999 are still due")
+  prompter.end_with("q", 0)
+  if io.read_text("book.txt.progress").lines().size != 50_000 { panic("a record was lost") }
+}
+
 fn main() {
   first_session()
   huge_book()
+  records_in_another_folder()
+  huge_review()
 }
