@@ -6,6 +6,9 @@
   Leaving a clean practice that was saved at its end does the same. Any other later save wins whole.
 - **Which day is "today" for a practice that runs past midnight?** The day that it began on, both
   for whether it was due and for its next due date.
+- **Is it all right that the program's limits allow any file?** A limit can't name `FILE.progress`
+  for a book in any folder, so package.stet says `may edit anything`. It could be narrowed again if
+  books were always kept in one folder.
 
 ## Rules that must always hold
 1. **The beats are right.** A small ya, yu or yo shares the beat before it. A small tsu or a long

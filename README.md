@@ -18,8 +18,8 @@ You need a terminal that can show kana. Build the program, and give it a file fo
     tmp/prompter tmp/phrases.txt
 
 A file that doesn't exist is made when you add your first phrase. In the list, Enter practices a
-phrase, `a` adds one, `e` edits, `d` deletes and `q` quits. You can also edit the file yourself. It
-has one phrase on each line, and lines that begin with `#` are comments.
+phrase, `r` reviews what's due, `a` adds a phrase, `e` edits, `d` deletes and `q` quits. You can also
+edit the file yourself. It has one phrase on each line, and lines that begin with `#` are comments.
 
 ## Writing a phrase
 | Write | To |
@@ -62,6 +62,42 @@ once with its neighbors at 80%. Then the building goes on.
 | Enter | Pauses or goes on. After the last pass, moves to the next phrase |
 | Esc | Goes back to the list |
 
+## Records
+A phrase's *record* says how it has gone. It belongs to the exact kana part of the line, so you can
+move the line, change its meaning, or delete it and add it again. A phrase with no record is *new*.
+
+A phrase starts at its record's tempo. A new one starts where you left this run's last new one, or
+at 160. A practice is saved when it reaches its end, and when you leave it, even by Ctrl-C.
+
+| The practice | What's saved, besides its tempo |
+|-|-|
+| You marked a stumble, even after the end | The phrase is *stumbled*, and is due on any date. The chunk has a `!` in its bracket until a clean practice |
+| It reached its end with none, so it's *clean*, and the phrase was new or stumbled | It's due tomorrow, with a gap of 1 day |
+| It's clean, and the phrase was due | The gap doubles, up to 32 days, and it's due that many days from today |
+| It's unfinished, or clean but not yet due | Nothing. A new phrase stays new |
+
+A clean practice of a new or due phrase also raises its tempo by 40, but never past 400, and not if
+it was stumbled. Each row of the list shows `new`, `stumbled`, `due`, `in N days` or `mistake`, and
+its record's tempo.
+
+### The review
+`r` goes through the stumbled phrases, then the other due ones from the earliest date, and then five
+new ones at most. A phrase that's neither new nor stumbled is just said whole twice. After the last
+pass, Enter goes to the review's next phrase. Esc ends the review.
+
+### The file of records
+The records of `phrases.txt` are in `phrases.txt.progress`, which is UTF-8 text with a line for each:
+
+    は\い = tempo 200, gap 1, due 2027-01-09
+    おなか+が いた\い+です+か = tempo 240, stumbled 1 2
+
+The tempo is from 60 to 480, and the gap from 1 to 32. After `stumbled` come the chunks, counted from
+1 at the start of the phrase. A stumbled phrase needs no gap or date. If a phrase has several lines,
+the last one counts. Any other line is kept and ignored. As in the book, saving writes LF endings.
+
+If the file can't be read or saved, the screen says so, and you can still practice. Two prompters
+keep each other's records, and for the same phrase the later save wins.
+
 ## What's proved
 **Reading a phrase.** These start from the kana part of a line, once half-width kana, full-width
 marks and circled numbers have been turned into the usual ones (Unicode's NFKC). Whether a number is
@@ -81,7 +117,8 @@ plain or circled is judged before that.
 - No chunk begins inside a word, and every beat is in exactly one chunk. Every pass begins where a
   chunk does.
 - Left to itself, practice starts with the last chunk and grows by one chunk every two passes. By
-  hand, it also grows or shrinks one chunk at a time.
+  hand, it also grows or shrinks one chunk at a time. Only in a review does a phrase that's neither
+  new nor stumbled start whole.
 - A stumble loops the chunk under the marker three times, with beats at least half as long again.
   The chunk then rejoins the neighbors that have been added. If you move the loop, it's the chunk
   that you move it to that loops and rejoins.
@@ -94,7 +131,18 @@ plain or circled is judged before that.
 **The book.**
 - Adding, editing or deleting a line leaves the book's other lines as they were. Saving a draft can
   replace only a line that reads like the one that it was opened on.
-- Nothing but a save writes to a file, and a save is one update of the whole book.
+- Nothing but a save writes to a file, and a save is one update of the whole book, or of the whole
+  file of records.
+
+**Records.**
+- Every stumble is remembered to the end of its practice. Moving a loop moves only the latest.
+- Given a practice's stumbles, its tempo, whether it reached its end, and the record and date that it
+  began with, what's to be saved follows the rules under Records.
+- By those rules, a stumble makes a phrase due on every date, and a practice that doesn't reach its
+  end leaves a stumbled phrase so. A practice before the due date never puts that date off.
+- Saving a record leaves every line of the file as it was, except for lines that are read as that
+  phrase's record.
+- Starting, saving or leaving a practice writes to no file but the records.
 
 ## What's only tested
 - Cutting a line at its `=`, telling phrases from comments, and listing a refused line with its
@@ -103,8 +151,12 @@ plain or circled is judged before that.
 - The drawing. Generated phrases are drawn at many widths, and their kana, words and drops are read
   back from the screen.
 - Which key does what, such as that only `y` deletes, pausing, and the timer that plays the beats.
-- Turning the file into lines and back, and what a power cut, a full disk or saves at the same time
-  do to it.
+- Turning either file into lines and back, and what a power cut, a full disk or saves at the same
+  time do to it.
+- The name of the file of records, and writing and reading its lines.
+- Finding a phrase's record, its starting tempo and today's date, when a practice is saved, and
+  keeping a stumble whose save failed. Generated days of practice are compared with a plain model.
+- The list's statuses and counts, and which phrases a review takes, in what order.
 
 It's checked at run time that a phrase has a first beat, and that this begins a word. Indexes and
 arithmetic are checked then too, where the compiler can't show that they're safe. Nothing proves
