@@ -137,7 +137,7 @@ plain or circled is judged before that.
 **Records.**
 - Every stumble is remembered to the end of its practice. Moving a loop moves only the latest.
 - Given a practice's stumbles, its tempo, whether it reached its end, and the record and date that it
-  began with, what's to be saved follows the rules under Records.
+  began with, it's judged by the rules under Records.
 - By those rules, a stumble makes a phrase due on every date, and a practice that doesn't reach its
   end leaves a stumbled phrase so. A practice before the due date never puts that date off.
 - Saving a record leaves every line of the file as it was, except for lines that are read as that
@@ -154,9 +154,10 @@ plain or circled is judged before that.
 - Turning either file into lines and back, and what a power cut, a full disk or saves at the same
   time do to it.
 - The name of the file of records, and writing and reading its lines.
-- Finding a phrase's record, its starting tempo and today's date, when a practice is saved, and
-  keeping a stumble whose save failed. Generated days of practice are compared with a plain model.
-- The list's statuses and counts, and which phrases a review takes, in what order.
+- Finding a phrase's record, its starting tempo and today's date. When a practice is saved, what a
+  second save of it changes, and keeping a stumble whose save failed. Generated days of practice are
+  compared with a plain model.
+- The list's statuses and counts, which phrases a review takes and in what order, and when it ends.
 
 It's checked at run time that a phrase has a first beat, and that this begins a word. Indexes and
 arithmetic are checked then too, where the compiler can't show that they're safe. Nothing proves

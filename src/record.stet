@@ -31,6 +31,11 @@ spec fn is_due_by(standing: Standing, date: Date) -> Bool {
 }
 
 pub fn stumbles_of(record: Record?) -> List<Size> {
+  claim match record {
+    some(had) if had.standing is :stumbled(chunks) => result == chunks
+    else => result.is_empty()
+  }
+
   if record?.standing is some(:stumbled(chunks)) { chunks } else { [] }
 }
 
