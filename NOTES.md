@@ -1,14 +1,16 @@
 # Notes
 
 ## Open questions
-- **Does a later save win over a stumble that it knew nothing of?** Rule 11 comes first. So a
-  practice that saves only its tempo changes just that, in the record that the file holds by then.
-  Leaving a clean practice that was saved at its end does the same. Any other later save wins whole.
-- **Which day is "today" for a practice that runs past midnight?** The day that it began on, both
-  for whether it was due and for its next due date.
-- **Is it all right that the program's limits allow any file?** A limit can't name `FILE.progress`
-  for a book in any folder, so package.stet says `may edit anything`. It could be narrowed again if
-  books were always kept in one folder.
+- **What if the kana part that I correct a phrase to already has a record?** Moving onto it would
+  lose it, against rule 13, and could clear a stumble, against rule 11. So nothing moves: the line
+  takes that record, and the old kana part keeps its own. That goes for a new phrase too, and for a
+  record whose line has been deleted. Rule 11 comes first, though. If my phrase was stumbled and
+  that record isn't, it becomes stumbled at its own tempo, and so loses its gap and date.
+- **What if another line still has the old kana part?** The record moves, so that line becomes new.
+  But by rule 11 a stumbled record is copied, and both lines stay due.
+- **Is it all right that a crash can part a correction from its record?** The book is saved first,
+  for rule 15, and saving both at once would take a third file, against rule 16. So a power cut or a
+  kill between the two saves leaves the record with the old kana part, as a failed save does.
 
 ## Rules that must always hold
 1. **The beats are right.** A small ya, yu or yo shares the beat before it. A small tsu or a long
@@ -31,6 +33,10 @@
 11. **A phrase that I stumbled on stays due** until I've practiced it cleanly.
 12. **Practicing a phrase before it's due never puts its date off.**
 13. **Practicing never changes my book,** and saving one record never changes or loses another.
+14. **A phrase that I correct in the prompter never goes back to `new`,** while the records can be
+    saved.
+15. **An edit that I cancel, or that isn't saved in my book, changes no record.**
+16. **The prompter writes only my book and its records,** though its limits allow any file.
 
 ## Other rules
 - The prompter has no dictionary, so a word is what the learner puts between spaces, together with
@@ -66,12 +72,23 @@
 - The file has to be UTF-8. Its lines may end in LF, CR LF or CR, and begin with a byte-order mark.
   Saving writes LF line endings, and drops those marks.
 - The records are read again whenever a practice or a review begins, or the list comes back.
+- For one phrase, the later save wins whole, except that a save of only the tempo changes just that,
+  in the record that the file holds by then. So does leaving a clean practice that was saved at its
+  end. Neither clears a stumble that another prompter has saved.
+- A practice that runs past midnight is dated by the day that it began on, both for whether it was
+  due and for its next due date.
 - A practice that has reached its end still counts as having done so if Right starts it again.
 - Each press of Space is a stumble of its own, so a loop that's moved after a second press leaves
   the first one's `!`. Before anything has been said, it's for the chunk that the count-in is on.
 - A signal, or closing the terminal, leaves a practice as Ctrl-C does.
 - A stumble that can't be saved is kept for the rest of the run, and is tried again with each save
   and on quitting. Any other result that can't be saved by the time I leave the phrase is dropped.
+- Saving an edit that changes a line's kana part moves the record that's saved at that moment. Its
+  tempo, gap and date stay. A chunk has a `!` if one that was drawn with the same kana had one, so
+  hiragana and katakana differ, and a refused line has none to pass on.
+- A record that can't be moved stays with the old kana part, and the move isn't tried again. If it's
+  stumbled, the corrected phrase gets a stumble that's kept like any other that can't be saved.
+- A practice that another prompter has open during a correction is saved under the old kana part.
 - Only phrases that are in the book, and aren't refused, count as due or give the next due date.
   "Still due" after a review counts the whole book.
 - In a review, stumbled phrases go in book order, and new lines with one kana part come up once.
