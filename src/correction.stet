@@ -1,0 +1,87 @@
+// What becomes of a phrase's record when the learner corrects its kana part.
+import ./book
+import ./chunks
+import ./record { Record, stumbles_of }
+
+// One version of a phrase: its kana part, and the kana that are drawn in each of its chunks.
+pub data Spelling { kana: Text, chunks: List<Text> }
+
+// A line that's refused isn't drawn, so it has no chunks.
+pub fn Spelling.of(line: Str) -> Spelling {
+  kana = book.parts(line).0
+  phrase = book.phrase_of(line) catch _ { return Spelling { kana, chunks: [] } }
+  drawn = chunks.split(phrase.beats).map(chunk => {
+    phrase.beats[chunk.start..chunk.end].map(beat => beat.mora.text()).join("")
+  })
+
+  Spelling { kana, chunks: drawn }
+}
+
+// `is_shared` says that a line of the book still has the old kana part.
+pub data Correction { from: Spelling, to: Spelling, is_shared: Bool }
+
+// The records of the old kana part and the new one.
+pub data Pair { from: Record?, to: Record? }
+
+spec fn is_stumbled(record: Record?) -> Bool { record?.standing is some(:stumbled(_)) }
+
+pub fn Correction.applied_to(self, before: Pair) -> Pair {
+  // A record moves to a kana part that has none, with its tempo, gap and due date.
+  claim if before.from is some(had) and before.to is none {
+    result.to is some(moved)
+      and moved.tempo == had.tempo
+      and (is_stumbled(had) or moved == had)
+      and result.from == if @is_shared and is_stumbled(had) { before.from } else { none }
+  }
+
+  // A new phrase changes no record.
+  claim if before.from is none { result == before }
+
+  // A stumble stays due, on the corrected line and on any other.
+  claim if is_stumbled(before.from) or is_stumbled(before.to) { is_stumbled(result.to) }
+  claim if is_stumbled(before.from) and @is_shared { result.from == before.from }
+
+  // If both have a record, neither changes, except to keep a stumble due.
+  claim if before.to is some(other) {
+    result.from == before.from
+      and result.to?.tempo == other.tempo
+      and (result.to == other or (is_stumbled(before.from) and not is_stumbled(other)))
+  }
+
+  // A stumble that's passed on marks just the chunks that have the kana of a marked one.
+  claim if is_stumbled(before.from) and not is_stumbled(before.to) {
+    every chunk: Size {
+      stumbles_of(result.to).has(chunk) == @matches_a_mark(chunk, stumbles_of(before.from))
+    }
+  }
+
+  had = before.from else return before
+  :stumbled(marks) = had.standing else {
+    return if before.to is none { Pair { from: none, to: had } } else { before }
+  }
+
+  if before.to?.standing is some(:stumbled(_)) { return before }
+  Pair {
+    from: if @is_shared or before.to is not none { had } else { none },
+    to: Record { tempo: before.to?.tempo else had.tempo, standing: :stumbled(@carry(marks)) },
+  }
+}
+
+spec fn Correction.matches_a_mark(self, chunk: Int, marks: [Size]) -> Bool {
+  0 <= chunk < @to.chunks.size and any mark in marks {
+    mark < @from.chunks.size and @from.chunks[mark] == @to.chunks[chunk]
+  }
+}
+
+// A file that was edited by hand may mark a chunk that the phrase doesn't have.
+fn Correction.carry(self, marks: [Size]) -> List<Size> {
+  claim every chunk: Size { result.has(chunk) == @matches_a_mark(chunk, marks) }
+
+  marked = Set.of(marks.filter_map(mark => @from.chunks.get(mark)))
+  var carried = List<Size>()
+  for chunk, kana in @to.chunks {
+    if marked.has(kana) { carried.push(chunk) }
+  }
+
+  carried
+}
