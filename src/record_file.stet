@@ -3,6 +3,7 @@
 import io
 import time { Date }
 import ./book
+import ./correction { Correction, Pair }
 import ./record { Gap, Record, Standing, Update }
 import ./tempo { Tempo }
 
@@ -76,19 +77,58 @@ fn apply(edit lines: List<Text>, kana: Str, update: Update) {
   if found is some(at) { lines[at] = line } else { lines.push(line) }
 }
 
-// Makes the update to what the file holds now, so that another prompter's records are kept.
+fn apply_correction(edit lines: List<Text>, correction: Correction) {
+  // The only lines that can be lost are those that hold a record of either kana part.
+  claim every line in old lines {
+    lines.has(line)
+      or is_record_of(line, correction.from.kana)
+      or is_record_of(line, correction.to.kana)
+  }
+
+  (from, to) = (correction.from.kana, correction.to.kana)
+  before = Pair { from: record_among(lines, from), to: record_among(lines, to) }
+  after = correction.applied_to(before)
+  if after.to != before.to and after.to is some(record) { apply(edit lines, to, :record(record)) }
+
+  // All of its lines go, or an earlier one would count.
+  if after.from is none { lines.retain(line => not is_record_of(line, from)) }
+}
+
+fn record_among(lines: [Text], kana: Str) -> Record? {
+  record_in(try lines.last_where(line => is_record_of(line, kana)))
+}
+
 pub fn save(book_path: Path, kana: Str, update: Update) -> Records {
+  claim never uses files except [rewrite]
+  claim rewrite.calls.size <= 1
+  claim if succeeds { rewrite returned _ }
+  claim before io.update(written, _, _, _) { written == path_beside(book_path) }
+
+  rewrite(book_path, (edit lines) => apply(edit lines, kana, update))
+}
+
+// The record leaves one kana part and reaches the other in the same write.
+pub fn correct(book_path: Path, correction: Correction) -> Records {
+  claim never uses files except [rewrite]
+  claim rewrite.calls.size <= 1
+  claim if succeeds { rewrite returned _ }
+  claim before io.update(written, _, _, _) { written == path_beside(book_path) }
+
+  rewrite(book_path, (edit lines) => apply_correction(edit lines, correction))
+}
+
+// Makes the change to what the file holds now, so that another prompter's records are kept.
+fn rewrite(book_path: Path, change: pure fn(edit List<Text>)) -> Records {
   // One update replaces the file whole, or leaves it as it was.
   claim never uses files except [io.update]
   claim io.update.calls.size <= 1
   claim if succeeds { io.update returned _ }
-  claim before io.update(written, _, _, _) { written == path_beside(book_path) }
 
   path = path_beside(book_path)
   var lines = List<Text>()
   io.update(path, wait: book.longest_wait, contents => {
     lines = book.lines_of((contents else []).utf8() else fail io.error(path, :not_utf8))
-    apply(edit lines, kana, update)
+    change(edit lines)
     lines.map(line => "{line}\n").join("").into_bytes()
   })
 

@@ -1,5 +1,6 @@
 import system { FakeDisk }
 import tasks
+import ./correction { Spelling }
 
 with Fs, Disk, FileInfo, FileControl = FakeDisk.new()
 
@@ -98,4 +99,51 @@ test "saves that are made at the same time all keep their records" {
   })
 
   for kana in saved { expect load("book").get(kana) == learned }
+}
+
+fn respelling(from: Str, to: Str) -> Correction {
+  Correction { from: Spelling.of(from), to: Spelling.of(to), is_shared: false }
+}
+
+const moved_line = "はい1 = tempo 200, gap 1, due 2027-01-09\n"
+
+test "a correction moves the record that counts, and leaves no earlier one to take its place" {
+  others = "はい = ???\nえ = tempo 60,  stumbled 1\n"
+  io.save("book.progress", "はい = tempo 100, stumbled 1\n" + learned_line + others)
+  expect correct("book", respelling("はい", "はい1")) == load("book")
+  expect io.read_text("book.progress") == others + moved_line
+}
+
+test "a correction to a kana part that has a record leaves both lines as they were" {
+  contents = learned_line + "はい1 = tempo 60,  stumbled 1\n"
+  io.save("book.progress", contents)
+  _ = correct("book", respelling("はい", "はい1"))
+  expect io.read_text("book.progress") == contents
+}
+
+test "a power cut leaves a corrected record under just one of its kana parts" {
+  io.save("book.progress", learned_line)
+  Disk.power_loss_after = each(0..10)
+  saved: Records? = some(correct("book", respelling("はい", "はい1"))) catch _ { none }
+  Disk.restart(each(0..10))
+  contents = io.read_text("book.progress")
+  expect contents == moved_line or (saved is none and contents == learned_line)
+}
+
+test "corrections that are made at the same time lose no record" {
+  phrases = ["あ", "い", "う"]
+  for kana in phrases { _ = save("book", kana, :record(learned)) }
+  var moved = List<Text>()
+  simulate(() => {
+    results = tasks.map(phrases, kana => {
+      _ = correct("book", respelling(kana, "{kana}1")) catch _ { return none }
+      some("{kana}1")
+    })
+
+    moved.append(results.filter_map(kana => kana))
+  })
+
+  records = load("book")
+  for kana in moved { expect records.get(kana) == learned }
+  for kana in phrases { expect records.has(kana) != records.has("{kana}1") }
 }
