@@ -4,8 +4,8 @@
 - **What if the kana part that I correct a phrase to already has a record?** Moving onto it would
   lose it, against rule 13, and could clear a stumble, against rule 11. So nothing moves: the line
   takes that record, and the old kana part keeps its own. That goes for a new phrase too, and for a
-  record whose line has been deleted. Rule 11 comes first, though. If my phrase was stumbled and
-  that record isn't, it becomes stumbled at its own tempo, and so loses its gap and date.
+  record whose line has been deleted. Rule 11 comes first, though. If the edit would leave no line
+  with my stumble, that record becomes stumbled at its own tempo, and so loses its gap and date.
 - **What if another line still has the old kana part?** The record moves, so that line becomes new.
   But by rule 11 a stumbled record is copied, and both lines stay due.
 - **Is it all right that a crash can part a correction from its record?** The book is saved first,

@@ -3,6 +3,7 @@ import time { Date }
 import unicode
 import zone { Zone }
 import ./book { Change, Entry }
+import ./correction { Correction, Spelling }
 import ./practice { Exit, Practice, Start }
 import ./progress { Progress }
 import ./record_file
@@ -146,6 +147,10 @@ pub fn App.save_draft(edit self, path: Path) {
 
 // If the save fails, the screen stays as it is, so that nothing has to be typed again.
 pub fn App.save(edit self, path: Path, change: Change) {
+  // Only an edit that's been saved in the book can change a record.
+  claim never uses files except [files.read, book.save, Progress.correct]
+  claim before Progress.correct(_, _, _) { change is :replace(_, _) and book.save returned _ }
+
   saved = book.save(path, change) catch e {
     @save_failure = "Not saved: {e}"
     return
@@ -153,7 +158,15 @@ pub fn App.save(edit self, path: Path, change: Change) {
 
   @entries = saved.entries
   @selected = saved.nearest
+  if change is :replace(entry, text) { @move_record(path, entry.text, text) }
   @return_to_list(path)
+}
+
+fn App.move_record(edit self, path: Path, old_line: Str, new_line: Str) {
+  (from, to) = (Spelling.of(old_line), Spelling.of(new_line))
+  if from.kana == to.kana { return }
+  is_shared = @entries.any(entry => book.parts(entry.text).0 == from.kana)
+  @progress.correct(path, Correction { from, to, is_shared })
 }
 
 pub fn App.return_to_list(edit self, path: Path) {

@@ -37,19 +37,21 @@ pub fn Correction.applied_to(self, before: Pair) -> Pair {
   // A new phrase changes no record.
   claim if before.from is none { result == before }
 
-  // A stumble stays due, on the corrected line and on any other.
-  claim if is_stumbled(before.from) or is_stumbled(before.to) { is_stumbled(result.to) }
-  claim if is_stumbled(before.from) and @is_shared { result.from == before.from }
+  // A stumble stays due, under a kana part that's in the book.
+  claim if is_stumbled(before.to) { result.to == before.to }
+  claim if is_stumbled(before.from) {
+    if @is_shared { result.from == before.from } else { is_stumbled(result.to) }
+  }
 
   // If both have a record, neither changes, except to keep a stumble due.
   claim if before.to is some(other) {
     result.from == before.from
       and result.to?.tempo == other.tempo
-      and (result.to == other or (is_stumbled(before.from) and not is_stumbled(other)))
+      and (result.to == other or (is_stumbled(before.from) and not @is_shared))
   }
 
   // A stumble that's passed on marks just the chunks that have the kana of a marked one.
-  claim if is_stumbled(before.from) and not is_stumbled(before.to) {
+  claim if is_stumbled(before.from) and result.to != before.to {
     every chunk: Size {
       stumbles_of(result.to).has(chunk) == @matches_a_mark(chunk, stumbles_of(before.from))
     }
@@ -60,7 +62,7 @@ pub fn Correction.applied_to(self, before: Pair) -> Pair {
     return if before.to is none { Pair { from: none, to: had } } else { before }
   }
 
-  if before.to?.standing is some(:stumbled(_)) { return before }
+  if before.to is some(other) and (@is_shared or other.standing is :stumbled(_)) { return before }
   Pair {
     from: if @is_shared or before.to is not none { had } else { none },
     to: Record { tempo: before.to?.tempo else had.tempo, standing: :stumbled(@carry(marks)) },

@@ -70,7 +70,8 @@ test "a record isn't moved onto another" {
   expect correct("あ", "あ1", before, is_shared: each(false, true)) == before
 }
 
-test "a stumble is passed on to a record that has none" {
-  expect correct("あ", "あ1", Pair { from: stumbled(240, [0]), to: scheduled(200) })
-    == Pair { from: stumbled(240, [0]), to: stumbled(200, [0]) }
+test "a stumble is passed on to another record only if no line would be left with it" {
+  before = Pair { from: stumbled(240, [0]), to: scheduled(200) }
+  expect correct("あ", "あ1", before) == Pair { ..before, to: stumbled(200, [0]) }
+  expect correct("あ", "あ1", before, is_shared: true) == before
 }

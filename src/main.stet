@@ -15,7 +15,7 @@ import ./view
 
 // Every write goes through one of these saves, which keep the lines that they weren't asked to
 // change.
-claim never uses files except [files.read, book.save, record_file.save]
+claim never uses files except [files.read, book.save, record_file.save, record_file.correct]
 
 // Prompts the rhythm and pitch of the Japanese phrases in FILE, for you to speak along.
 data Options { file: cli.File }

@@ -1,4 +1,6 @@
 // The records as this run knows them, and what has gone wrong with their file.
+import io
+import ./correction { Correction }
 import ./record { Record, Update }
 import ./record_file { Records }
 
@@ -39,7 +41,7 @@ pub fn Progress.save(edit self, book_path: Path, kana: Str, update: Update) -> B
   }
 
   if owed is :nothing { return true }
-  if @write(book_path, kana, owed) {
+  if @write(() => record_file.save(book_path, kana, owed)) {
     @retry_stumbles(book_path)
     return true
   }
@@ -53,13 +55,21 @@ pub fn Progress.save(edit self, book_path: Path, kana: Str, update: Update) -> B
 
 pub fn Progress.retry_stumbles(edit self, book_path: Path) {
   for kana, record in copy @unsaved_stumbles {
-    if not @write(book_path, kana, :record(record)) { return }
+    if not @write(() => record_file.save(book_path, kana, :record(record))) { return }
     _ = @unsaved_stumbles.swap_remove(kana)
   }
 }
 
-fn Progress.write(edit self, book_path: Path, kana: Str, update: Update) -> Bool {
-  records = record_file.save(book_path, kana, update) catch e {
+pub fn Progress.correct(edit self, book_path: Path, correction: Correction) {
+  // A new phrase has nothing to save, so it neither makes the file nor fails to.
+  @reload(book_path)
+  if @read_failure is none and @record_of(correction.from.kana) is none { return }
+
+  _ = @write(() => record_file.correct(book_path, correction))
+}
+
+fn Progress.write(edit self, save_file: fn() -> Records fails io.Error) -> Bool {
+  records = save_file() catch e {
     @save_failure = "The records can't be saved: {e}"
     return false
   }

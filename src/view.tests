@@ -643,7 +643,7 @@ test "a record belongs to the exact kana part, and outlives its line" {
   expect learner.row("Yes") == "in 4 days 240 {yes} Yes, please"
   learner = Learner.new("{stomach}\n{take_care}\n  {yes}\n")
   expect learner.row(yes) == "in 4 days 240 {yes}"
-  _ = learner.press(down + down + "e\x7f\x7fい1\r")
+  _ = learner.press(down + down + "dyaはい1\r")
   expect learner.row("はい1") == "new はい1"
   _ = learner.press("dya{yes}\r")
   expect learner.row(yes) == "in 4 days 240 {yes}" and records() == record
@@ -861,4 +861,162 @@ test "over any days of practice, the list agrees with a plain model" (visits: Vi
     due_count = model.count((_, had) => had.is_stumbled or had.due <= day)
     expect screen.contains(["0 are due", "1 is due", "2 are due"][due_count])
   }
+}
+
+const yes_record = "tempo 320, gap 8, due 2027-01-12"
+const two_phrases = "{yes} = Yes\n{stomach}\n"
+
+// `stomach` is stumbled on the chunk with this number.
+fn Learner.with_two_records(marked: Int = 1) -> Learner {
+  Learner.with_records(two_phrases, [
+    "{yes} = {yes_record}",
+    "{stomach} = tempo 240, stumbled {marked}",
+  ])
+}
+
+// Opens the editor on a row, and types `line` in place of what's there.
+fn Learner.retype(edit self, row: Size, line: Str) {
+  _ = @press(up.repeat(@state.selected) + down.repeat(row))
+  _ = @press("e" + "\x7f".repeat(@state.entries[row].text.char_count()) + line)
+}
+
+fn Learner.correct(edit self, row: Size, line: Str) -> Text {
+  @retype(row, line)
+  @press("\r")
+}
+
+// What the list shows has to be the same after a restart.
+fn Learner.maybe_restart(edit self) {
+  if each(false, true) {
+    row = @state.selected
+    self = Learner.start()
+    _ = @press(down.repeat(row))
+  }
+}
+
+test "a corrected phrase keeps its tempo, gap and due date" {
+  var learner = Learner.with_two_records()
+  _ = learner.correct(0, "はい1 = Yes")
+  learner.maybe_restart()
+  expect learner.row("Yes") == "in 4 days 320 はい1 Yes"
+  expect records() == "{stomach} = tempo 240, stumbled 1\nはい1 = {yes_record}\n"
+  Clock.ms = noon_on(12)
+  expect learner.press("\r").contains("320 beats a minute")
+  learner.play_to_end()
+  _ = learner.press(escape)
+  expect learner.row("Yes") == "in 16 days 360 はい1 Yes"
+}
+
+test "a record follows a correction that's undone, and leaves none behind" {
+  var learner = Learner.with_two_records()
+  _ = learner.correct(0, "はい1 = Yes")
+  _ = learner.correct(0, "{yes} = Yes")
+  expect learner.row("Yes") == "in 4 days 320 {yes} Yes"
+  _ = learner.press("aはい1\r")
+  expect learner.row("はい1") == "new はい1"
+}
+
+test "a corrected phrase is still stumbled, and its marks follow their kana" {
+  (marked, line, marks) = each(
+    (1, "おなか+が いたい2+です+か", List.filled(1, true) + [false]),
+    (2, `きょ\う+は おなか+が いた\い+です+か`, List.filled(2, false) + [true]),
+  )
+
+  var learner = Learner.with_two_records(marked)
+  _ = learner.correct(1, line)
+  learner.maybe_restart()
+  expect learner.row(line) == "stumbled 240 {line}" and learner.marks() == marks
+  expect learner.screen().contains("1 is due")
+}
+
+test "a corrected phrase that has lost its marks is stumbled until a clean practice" {
+  head = `あたま\+が いた\い+です+か`
+  var learner = Learner.with_two_records()
+  _ = learner.correct(1, head)
+  learner.maybe_restart()
+  expect learner.row(head) == "stumbled 240 {head}" and learner.marks() == [false, false]
+  expect learner.press("r").contains("last 1 of 2 chunks")
+  learner.play_to_end()
+  _ = learner.press(escape)
+  expect learner.row(head) == "in 1 day 240 {head}"
+}
+
+test "an edit that's canceled, refused, not saved or only of the meaning changes no record" {
+  var learner = Learner.with_two_records()
+  before = records()
+  learner.retype(0, "はい1 = Yes")
+  _ = learner.press(escape)
+  expect learner.correct(0, "はい1です").contains("Spell out a spoken number")
+  _ = learner.press(escape)
+  Fs.failing_changes = [0]
+  expect learner.correct(0, "はい1 = Yes").contains("Not saved")
+  _ = learner.press(escape)
+  _ = learner.correct(0, "{yes}　= All right")
+  expect learner.row(yes) == "in 4 days 320 {yes} All right" and records() == before
+}
+
+test "a phrase that's changed with another editor is new, and its record stays behind" {
+  before = {
+    _ = Learner.with_two_records()
+    records()
+  }
+
+  var learner = Learner.new("はい1 = Yes\n{stomach}\n")
+  expect learner.row("Yes") == "new はい1 Yes" and records() == before
+  _ = learner.correct(0, "{yes} = Yes")
+  expect learner.row("Yes") == "in 4 days 320 {yes} Yes" and records() == before
+}
+
+test "a new phrase stays new when it's corrected, and no file of records is made" {
+  var learner = Learner.new(two_phrases)
+  _ = learner.correct(0, "はい1 = Yes")
+  expect learner.row("Yes") == "new はい1 Yes" and not io.exists("book.progress")
+}
+
+test "the record that moves is the one that another prompter has saved meanwhile" {
+  var editing = if each(false, true) {
+    Learner.new(two_phrases)
+  } else {
+    Learner.with_two_records()
+  }
+
+  editing.retype(0, "はい1 = Yes")
+  var other = Learner.start()
+  _ = other.press("\r" + up.repeat(20) + " " + escape)
+  _ = editing.press("\r")
+  expect editing.row("Yes") == "stumbled 480 はい1 Yes" and not records().contains(yes)
+}
+
+test "a refused line's record moves when its mistake is corrected" {
+  var learner = Learner.with_records("ねつ2は", ["ねつ2は = {yes_record}"])
+  _ = learner.correct(0, "ねつ2+は")
+  expect learner.row("ねつ") == "in 4 days 320 ねつ2+は"
+}
+
+test "a stumble stays due on a line that still has the old kana part" {
+  var learner = Learner.with_records("{stomach} = one\n", ["{stomach} = tempo 240, stumbled 1"])
+  learner.retype(0, "おなか+が = one")
+  is_still_there = each(false, true)
+  io.save("book", "{stomach} = two\n" + if is_still_there { io.read_text("book") } else { "" })
+  expect learner.press("\r").contains("2 are due")
+  expect learner.row("one") == "stumbled 240 おなか+が one"
+  expect learner.row("two") == "stumbled 240 {stomach} two"
+}
+
+test "a phrase that's changed into another by mistake, and back, leaves both records" {
+  var learner = Learner.with_two_records()
+  expect learner.correct(0, "{stomach} = Yes").contains("1 is due")
+  expect learner.row("Yes") == "stumbled 240 {stomach} Yes"
+  _ = learner.correct(0, "{yes} = Yes")
+  expect learner.row("おなか") == "stumbled 240 {stomach}"
+  expect learner.row("Yes") == "in 4 days 320 {yes} Yes"
+}
+
+test "an edit is saved in the book even if the records can't be read" {
+  Fs.files["book.progress"] = [0x82, 0xcd]
+  var learner = Learner.new(two_phrases)
+  screen = learner.correct(0, "はい1 = Yes")
+  expect screen.contains("Phrases") and screen.contains("The records can't be read")
+  expect io.read_text("book") == "はい1 = Yes\n{stomach}\n"
+  expect Fs.files["book.progress"] == [0x82, 0xcd]
 }
