@@ -1,6 +1,6 @@
 // The records as this run knows them, and what has gone wrong with their file.
 import io
-import ./correction { Correction }
+import ./correction { Correction, Pair }
 import ./record { Record, Update }
 import ./record_file { Records }
 
@@ -65,7 +65,24 @@ pub fn Progress.correct(edit self, book_path: Path, correction: Correction) {
   @reload(book_path)
   if @read_failure is none and @record_of(correction.from.kana) is none { return }
 
-  _ = @write(() => record_file.correct(book_path, correction))
+  // A stumble that's waiting goes into the file first, so that it moves too.
+  @retry_stumbles(book_path)
+  if @unsaved_stumbles.is_empty() and @write(() => record_file.correct(book_path, correction)) {
+    return
+  }
+
+  @keep_corrected_stumble(correction)
+}
+
+// The file can't be changed, but a stumbled phrase has to stay due under its new kana part.
+fn Progress.keep_corrected_stumble(edit self, correction: Correction) {
+  (from, to) = (correction.from.kana, correction.to.kana)
+  before = Pair { from: @record_of(from), to: @record_of(to) }
+  after = correction.applied_to(before)
+  if after.from is none { _ = @unsaved_stumbles.swap_remove(from) }
+  if after.to != before.to and after.to is some(record) and record.standing is :stumbled(_) {
+    @unsaved_stumbles[to] = record
+  }
 }
 
 fn Progress.write(edit self, save_file: fn() -> Records fails io.Error) -> Bool {

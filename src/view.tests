@@ -1020,3 +1020,44 @@ test "an edit is saved in the book even if the records can't be read" {
   expect io.read_text("book") == "はい1 = Yes\n{stomach}\n"
   expect Fs.files["book.progress"] == [0x82, 0xcd]
 }
+
+test "a record that can't be moved stays as it was, and the list says why" {
+  var learner = Learner.with_two_records()
+  before = records()
+  Fs.free_bytes = two_phrases.size + 10  // There's room for the book, but not for the records.
+  expect learner.correct(0, "はい1 = Yes").contains("The records can't be saved")
+  expect io.read_text("book") == "はい1 = Yes\n{stomach}\n" and records() == before
+  expect learner.row("Yes") == "new はい1 Yes"
+}
+
+test "a stumble that can't be moved stays due, and is saved with the next record" {
+  var learner = Learner.with_two_records(2)
+  Fs.free_bytes = two_phrases.size + 10
+  screen = learner.correct(1, `いた\い+です+か`)
+  expect screen.contains("The records can't be saved") and screen.contains("1 is due")
+  expect learner.row("いた") == "stumbled 240 いた\\い+です+か" and learner.marks() == [true]
+  Fs.free_bytes = 1_000_000
+  expect not learner.press(up + "\r" + escape).contains("can't be saved")
+  learner = Learner.start()
+  expect learner.row("いた") == "stumbled 240 いた\\い+です+か"
+}
+
+test "a stumble that couldn't be saved follows its phrase's correction" {
+  var learner = if each(false, true) {
+    Learner.new(two_phrases)
+  } else {
+    Learner.with_two_records()
+  }
+
+  Fs.free_bytes = 0
+  _ = learner.press("\r" + up.repeat(20) + " " + escape)
+  Fs.free_bytes = 1_000_000
+  Fs.denied = each([], ["book.progress"])
+  _ = learner.correct(0, "はい1 = Yes")
+  expect learner.row("Yes") == "stumbled 480 はい1 Yes" and learner.marks() == [true]
+  was_moved = Fs.denied.is_empty()
+  Fs.denied = []
+  learner.state.progress.retry_stumbles("book")
+  expect records().contains("はい1 = tempo 480, stumbled 1\n")
+  expect not records().contains(if was_moved { yes } else { "{yes} = tempo 480" })
+}
