@@ -142,7 +142,10 @@ pub fn App.save_draft(edit self, path: Path) {
   :editing(draft) = @screen else return
   text = unicode.trim(draft.text)
   _ = book.phrase_of(text) catch _ { return }
-  @save(path, if draft.original is some(entry) { :replace(entry, text) } else { :add(text) })
+  change: Change = if draft.original is some(entry) { :replace(entry, text) } else { :add(text) }
+
+  // A signal mustn't stop this between saving the book and moving the record.
+  as_cleanup(() => @save(path, change))
 }
 
 // If the save fails, the screen stays as it is, so that nothing has to be typed again.

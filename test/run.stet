@@ -113,7 +113,7 @@ fn records_in_another_folder() {
 }
 
 // Every one of these phrases is different, and due.
-fn huge_review() {
+fn save_huge_records() {
   sounds = "あいうえおかきくけこ".char_list()
   phrases = List.filled_by(50_000, at => {
     at.zero_pad(5).bytes.map(digit => "{sounds[digit - '0']}").join("")
@@ -122,6 +122,10 @@ fn huge_review() {
   io.save("book.txt", phrases.join("\n"))
   records = phrases.map(kana => "{kana} = tempo 480, gap 1, due 2020-01-01")
   io.save("book.txt.progress", records.join("\n"))
+}
+
+fn huge_review() {
+  save_huge_records()
   var prompter = Running()
   prompter.wait_for("50000 are due")
   prompter.press("r", then_shows: "1 of 50000")
@@ -132,9 +136,29 @@ fn huge_review() {
   if io.read_text("book.txt.progress").lines().size != 50_000 { panic("a record was lost") }
 }
 
+// So many records take long enough to move that the signal comes between the two saves.
+fn signal_during_correction() {
+  save_huge_records()
+  var prompter = Running()
+  prompter.wait_for("50000 are due")
+  prompter.press("eん", then_shows: "あああああん")
+  prompter.send("\r")
+  tasks.limit_waits(20s, () => {
+    while not io.read_text("book.txt").contains("ん") { _ = tasks.sleep(1ms) }
+  })
+
+  _ = Exec.signal(prompter.child, :term, false)
+  while prompter.next_output() is not none {}
+  _ = exec.wait_for_end(prompter.child)
+  records = io.read_text("book.txt.progress")
+  if records.lines().size != 50_000 { panic("a record was lost, or left behind") }
+  if not records.contains("あああああん = tempo 480") { panic("the record wasn't moved") }
+}
+
 fn main() {
   first_session()
   huge_book()
   records_in_another_folder()
   huge_review()
+  signal_during_correction()
 }
