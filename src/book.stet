@@ -106,6 +106,7 @@ pub fn save(path: Path, change: Change) -> Saved {
   claim never uses files except [io.update]
   claim io.update.calls.size <= 1
   claim if succeeds { io.update returned _ }
+  claim before io.update(written, _, _, _) { written == path }
 
   var lines = List<Text>(), changed: Size = 0
   io.update(path, wait: longest_wait, contents => {

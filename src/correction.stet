@@ -30,7 +30,7 @@ pub fn Correction.applied_to(self, before: Pair) -> Pair {
   claim if before.from is some(had) and before.to is none {
     result.to is some(moved)
       and moved.tempo == had.tempo
-      and (is_stumbled(had) or moved == had)
+      and (if is_stumbled(had) { is_stumbled(moved) } else { moved == had })
       and result.from == if @is_shared and is_stumbled(had) { before.from } else { none }
   }
 

@@ -931,6 +931,7 @@ test "a corrected phrase keeps its tempo, gap and due date" {
   learner.play_to_end()
   _ = learner.press(escape)
   expect learner.row("Yes") == "in 16 days 360 はい1 Yes"
+  expect io.list_names(".") == ["book", "book.progress"]
 }
 
 test "a record follows a correction that's undone, and leaves none behind" {
