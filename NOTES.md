@@ -88,6 +88,7 @@
   hiragana and katakana differ, and a refused line has none to pass on.
 - A record that can't be moved stays with the old kana part, and the move isn't tried again. If it's
   stumbled, the corrected phrase gets a stumble that's kept like any other that can't be saved.
+- An edit that says "Not saved" moves no record, even if the disk failed after taking the new line.
 - A practice that another prompter has open during a correction is saved under the old kana part.
 - Only phrases that are in the book, and aren't refused, count as due or give the next due date.
   "Still due" after a review counts the whole book.

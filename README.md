@@ -80,6 +80,24 @@ A clean practice of a new or due phrase also raises its tempo by 40, but never p
 it was stumbled. Each row of the list shows `new`, `stumbled`, `due`, `in N days` or `mistake`, and
 its record's tempo.
 
+### Correcting a phrase
+When you edit a line with `e` and save it with a different kana part, its record moves to the new
+one, however much you changed. The tempo, gap and due date stay as they were, and a stumbled phrase
+is still stumbled. A chunk has a `!` if a chunk with just the same kana, as they're drawn, had one.
+
+Adding and deleting move no record. Nor does changing the book with another editor, where the
+prompter can't tell a correction from a different phrase. The changed line is then new, and the
+record stays with the old kana part.
+
+- If the new kana part already has a record, even from a deleted line, your line takes that one, and
+  the old kana part keeps its own. If that would leave no line with your stumble, the record that
+  your line takes becomes stumbled.
+- If another line still has the old kana part, it becomes new, unless it's stumbled. Then both are.
+- If the records can't be read or saved, the edit is still saved in your book, and the list says
+  what's wrong. The record stays with the old kana part, as it does if the power fails between the
+  two saves. To move it later, change the line back with `e` before you practice it, and correct it
+  again.
+
 ### The review
 `r` goes through the stumbled phrases, then the other due ones from the earliest date, and then five
 new ones at most. A phrase that's neither new nor stumbled is just said whole twice. After the last
@@ -91,9 +109,10 @@ The records of `phrases.txt` are in `phrases.txt.progress`, which is UTF-8 text 
     は\い = tempo 200, gap 1, due 2027-01-09
     おなか+が いた\い+です+か = tempo 240, stumbled 1 2
 
-The tempo is from 60 to 480, and the gap from 1 to 32. After `stumbled` come the chunks, counted from
-1 at the start of the phrase. A stumbled phrase needs no gap or date. If a phrase has several lines,
-the last one counts. Any other line is kept and ignored. As in the book, saving writes LF endings.
+The tempo is from 60 to 480, and the gap from 1 to 32. After `stumbled` come the chunks that have a
+`!`, if any, counted from 1 at the start of the phrase. A stumbled phrase needs no gap or date. If a
+phrase has several lines, the last one counts. Any other line is kept and ignored. As in the book,
+saving writes LF endings.
 
 If the file can't be read or saved, the screen says so, and you can still practice. Two prompters
 keep each other's records, and for the same phrase the later save wins.
@@ -144,6 +163,13 @@ plain or circled is judged before that.
   phrase's record.
 - Starting, saving or leaving a practice writes to no file but the records.
 
+**Corrections.**
+- Given the records of both kana parts, the kana of their chunks, and whether a line still has the
+  old one, the records and their `!` marks are worked out by the rules under Correcting a phrase.
+- Moving a record loses no line of the file, except for lines that are read as the record of one of
+  those two kana parts.
+- A record is moved in the file only after an edited line has been saved in the book.
+
 ## What's only tested
 - Cutting a line at its `=`, telling phrases from comments, and listing a refused line with its
   reason.
@@ -157,6 +183,9 @@ plain or circled is judged before that.
 - Finding a phrase's record, its starting tempo and today's date. When a practice is saved, what a
   second save of it changes, and keeping a stumble whose save failed. Generated days of practice are
   compared with a plain model.
+- That a correction does move its record, so that the phrase isn't new. That takes in finding both
+  records and their chunks' kana, writing the result, and what a failed save or a signal does.
+  Generated corrections are compared with the same model.
 - The list's statuses and counts, which phrases a review takes and in what order, and when it ends.
 
 It's checked at run time that a phrase has a first beat, and that this begins a word. Indexes and
