@@ -136,8 +136,8 @@ plain or circled is judged before that.
 - No chunk begins inside a word, and every beat is in exactly one chunk. Every pass begins where a
   chunk does.
 - Left to itself, practice starts with the last chunk and grows by one chunk every two passes. By
-  hand, it also grows or shrinks one chunk at a time. Only in a review does a phrase that's neither
-  new nor stumbled start whole.
+  hand, it also grows or shrinks one chunk at a time. The one exception is in a review, where a
+  phrase that's neither new nor stumbled starts whole.
 - A stumble loops the chunk under the marker three times, with beats at least half as long again.
   The chunk then rejoins the neighbors that have been added. If you move the loop, it's the chunk
   that you move it to that loops and rejoins.
@@ -149,23 +149,26 @@ plain or circled is judged before that.
 
 **The book.**
 - Adding, editing or deleting a line leaves the book's other lines as they were. Saving a draft can
-  replace only a line that reads like the one that it was opened on.
+  replace only a line with exactly the text that the draft was opened on.
 - Nothing but a save writes to a file, and a save is one update of the whole book, or of the whole
   file of records.
 
-**Records.**
+**Records.** The proofs here and under Corrections say what a record should become. It's only tested
+that they're given the right record, date, tempo and stumbles, and that the result reaches the file.
+A practice is judged against the record that it began with. If it began with none because the file
+couldn't be read, the phrase is judged as new.
 - Every stumble is remembered to the end of its practice. Moving a loop moves only the latest.
-- Given a practice's stumbles, its tempo, whether it reached its end, and the record and date that it
-  began with, it's judged by the rules under Records.
-- By those rules, a stumble makes a phrase due on every date, and a practice that doesn't reach its
-  end leaves a stumbled phrase so. A practice before the due date never puts that date off.
+- A practice's tempo, gap, due date and `!` marks are worked out by the rules under Records.
+- A stumble makes its record due on every date, and an unfinished practice never clears a stumble.
+- A practice before the due date never puts that date off.
 - Saving a record leaves every line of the file as it was, except for lines that are read as that
   phrase's record.
 - Starting, saving or leaving a practice writes to no file but the records.
 
 **Corrections.**
-- Given the records of both kana parts, the kana of their chunks, and whether a line still has the
-  old one, the records and their `!` marks are worked out by the rules under Correcting a phrase.
+- The records of the old and new kana parts, and their `!` marks, are worked out by the rules under
+  Correcting a phrase. So your tempo, gap and due date carry over only if the new kana part has no
+  record yet.
 - Moving a record loses no line of the file, except for lines that are read as the record of one of
   those two kana parts.
 - A record is moved in the file only after an edited line has been saved in the book.
@@ -184,8 +187,8 @@ plain or circled is judged before that.
   second save of it changes, and keeping a stumble whose save failed. Generated days of practice are
   compared with a plain model.
 - That a correction does move its record, so that the phrase isn't new. That takes in finding both
-  records and their chunks' kana, writing the result, and what a failed save or a signal does.
-  Generated corrections are compared with the same model.
+  records, their chunks' kana and whether another line has the old kana part, writing the result,
+  and what a failed save or a signal does. Generated corrections are compared with the same model.
 - The list's statuses and counts, which phrases a review takes and in what order, and when it ends.
 
 It's checked at run time that a phrase has a first beat, and that this begins a word. Indexes and
