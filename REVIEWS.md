@@ -67,3 +67,61 @@ README.md or NOTES.md allows each of these, but each could hurt.
 - 6,000 random keys while the screen was resized, down to one cell. Nothing panicked or hung.
 
 Not tried: a full disk, a real power cut, or files that the user isn't allowed to write.
+
+## 8 January 2027, at 2d83de2
+A second review of the same code, so the two bugs above still stand. It looked at the practice's
+keys and timing, and at saves that fail. Everything here was seen in the built program. A and B are
+as above, and C is `きょ\う+は おなか+が いた\い+です+か`. It found one small bug, with two inputs.
+
+### Bug
+**1. After Left or Right, Space in the count-in loops and marks the wrong chunk.**
+- Input: C has `tempo 160, gap 16, due 2027-01-08`. Press `r`. With the marker on きょうは, press
+  Right, and then Space during the count-in.
+- Right answer: きょうは loops and gets the `!`. README.md says that during a count-in, Space marks
+  the chunk that was just said, and rule 5 says that it's that chunk that loops.
+- What it did: おなかが looped, though it hadn't been said, and the record became `stumbled 2`. Left
+  didn't move the loop back to きょうは. It's the same outside a review: trip on a chunk that's just
+  been added, press Right and Space, and the chunk after it gets the `!`.
+- Second input: B is new. Press Enter, and then Left and Space during the first count-in, which Left
+  has moved to おなかが.
+- Right answer: おなかが loops and gets the `!`. NOTES.md says that before anything has been said,
+  Space is for the chunk that the count-in is on.
+- What it did: いたいですか looped, and the record became `stumbled 2`.
+
+### For the owner to decide
+README.md or NOTES.md allows each of these, or doesn't mention it, but each could hurt.
+1. **Two dictionary entries with no space between them get a wrong drop, with no warning.**
+   `おなか⓪いたい②` falls after な, in the word that's marked flat. `おはよう[0]ございます[4]` falls
+   after う, and not after ま. The second number is counted from the very start. It's an easy slip,
+   since Japanese is written without spaces.
+2. **Closing a forgotten prompter undoes a later clean practice.** Stumble on A, play it to its end,
+   and leave that screen open. In a second prompter, practice A cleanly, so that it's due tomorrow.
+   When the first gets SIGHUP, it saves the old stumble again, and A is back to `stumbled`.
+3. **A stumble that's marked just after a stage's last beat doesn't hold the next chunk back.** On B,
+   press Space in the count-in that follows the second いたいですか. It loops, but then rejoins
+   おなかが, which hasn't been said yet, and the whole phrase follows. The stage that had the stumble
+   isn't said again. Rule 5 holds only if a chunk counts as added once its count-in starts.
+4. **A stumble isn't saved until its practice ends or is left.** Press Enter, Space and Enter on A, so
+   that it's paused with its `!` drawn, and send SIGKILL. Its record is still due on 12 January.
+5. **The list can't show a `!` past a phrase's first line.** At 80 columns, stumble on the last chunk
+   of the example `この くすり+は しょくご+に の\んで くださ\い`. The row has `stumbled`, but the
+   drawing has only a ↓, and Down is the list's key for the next phrase.
+6. **A book that's renamed while it's open is made again at the next edit,** with only the edited
+   line, and with no warning. The renamed book is whole, but doesn't get that edit. Similarly, a save
+   parts a book from its hard links.
+7. **A private book's phrases can be read in its records.** A book with mode 600 got records with 644.
+
+### Tried, and found right
+- The real time between beats at tempo 480, in building, looping and rejoining passes. Each was
+  within 2 ms of its length, or 5 ms in a book of 50,000 phrases with records.
+- Saves that fail at a limit on file size, in place of a full disk. The screen said so, the draft
+  stayed open, the stumble stayed due for the run, and neither file was damaged.
+- Another process holding the records' lock during a stumble, a clean end and a correction. SIGTERM
+  during the wait lost nothing, and a waiting stumble followed its correction.
+- Midnight passing while the editor is open, and then a review of the phrase that had become due.
+- The marker staying in sight through a long phrase, on screens from 80×24 down to 24×16 and 80×12.
+- The mouse, Tab, Ctrl-J and Alt-Enter, and pasting into the list and the question before deleting.
+- Ten odd or long file names, and a link to a book that doesn't exist yet.
+- A book with a line of 4 MB and a word of 300,000 kana. No step took over two seconds.
+
+Still not tried: a real full disk or power cut, or files that the user isn't allowed to write.
