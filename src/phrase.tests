@@ -129,6 +129,25 @@ test "two accents in plain digits aren't read as one number either" {
   expect spoken("おねがいいたしますよね10") == "o.NE.GA.I.I.TA.SHI.MA.SU.YO.ne"
 }
 
+test "two entries with no space between them are refused" {
+  text = each("おなか⓪いたい②", "おはよう[0]ございます[4]")
+  expect reason_for(text).contains("put a space between the words")
+}
+
+test "two entries are accepted with a space, a + or only one number" {
+  beats = Phrase.read(each("おなか⓪ いたい②", "おなか⓪+いたい②", `おなか⓪いた\い`)).beats
+  expect beats.filter(beat => beat.precedes_drop).map(beat => beat.mora.text()) == ["た"]
+}
+
+test "two entries that have another mistake are refused for that one" {
+  expect Phrase.read("ねつ②いたい②") fails :two_drops
+  expect Phrase.read("おなか0いたい2") fails :number_before_kana
+  expect Phrase.read("おなか⓪いたい⑦") fails :number_too_large
+  expect Phrase.read("おなか⓪いたい②⓪") fails :two_numbers
+  expect Phrase.read("おなか⓪いたい② 熱") fails :not_kana('熱')
+  expect Phrase.read("おなか⓪いたい②+ねぇ") fails :unknown_sound(_)
+}
+
 const circled = "⓪①②③④⑤⑥⑦⑧⑨⑩⑪⑫⑬⑭⑮⑯⑰⑱⑲⑳㉑㉒㉓㉔㉕㉖㉗㉘㉙㉚㉛㉜㉝㉞㉟㊱㊲㊳㊴㊵㊶㊷㊸㊹㊺㊻㊼㊽㊾㊿"
 
 // The word is so long that a number of three digits fits it. A flat word gives 0.

@@ -363,6 +363,17 @@ test "a saved line with a number that may be spoken is kept, and listed with its
   expect io.read_text("book") == "{saved}おだいじに\n"
 }
 
+test "two entries with no space can't be saved, and a saved line that has them is kept" {
+  line = each("おなか⓪いたい②", "おはよう[0]ございます[4]")
+  var learner = Learner.new(line)
+  expect learner.row(line) == "mistake {line}"
+  screen = learner.press("a{line}\r")
+  expect screen.contains("Type a phrase") and screen.contains("put a space between the words")
+  _ = learner.press(escape)
+  _ = learner.press("aはい\r")
+  expect io.read_text("book") == "{line}\nはい\n"
+}
+
 test "a line with a mistake can be corrected in place" {
   var learner = Learner.new("お熱\nはい\n")
   _ = learner.press("e\x7fねつ2\r")
