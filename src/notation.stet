@@ -125,6 +125,22 @@ pub spec fn has_valid_words(typed: [Char]) -> Bool {
   every word in words_in(typed) { word.size == 0 or is_valid_word(word) }
 }
 
+// A number counts from the start of its piece, so it's only right for the piece's first dictionary
+// entry. A second number, even after a 0, was meant for another entry.
+pub spec fn has_one_entry_per_piece(typed: [Char]) -> Bool {
+  every word in words_in(typed) {
+    every piece in pieces_in(word) { has_one_number_at_most(piece) }
+  }
+}
+
+pub spec fn has_one_number_at_most(piece: [Char]) -> Bool {
+  every later in 0..piece.size {
+    every earlier in 0..later {
+      number_at(piece, earlier) is none or number_at(piece, later) is none
+    }
+  }
+}
+
 pub spec fn is_circled(char: Char) -> Bool { char is '⓪' | '①'..='⑳' | '㉑'..='㉟' | '㊱'..='㊿' }
 
 pub spec fn is_numeral(char: Char) -> Bool {

@@ -151,8 +151,9 @@ pub fn Phrase.read(text: Str) -> Phrase {
     and notation.keeps_numbers_apart(text.char_list())
     and not notation.has_spoken_number(text.char_list())
     and kana_in(typed).size > 0
-  claim if succeeds { is_valid }
-  claim if fails problem { not is_valid or is_about_sound(problem) }
+  spec is_spaced = notation.has_one_entry_per_piece(typed)
+  claim if succeeds { is_valid and is_spaced }
+  claim if fails problem { not (is_valid and is_spaced) or is_about_sound(problem) }
 
   raw = text.char_list()
   if runs_numbers_together(raw) { fail Problem.two_numbers }

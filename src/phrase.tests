@@ -251,6 +251,31 @@ test "the beats, words and drops that were written are the ones that are read" (
   expect beats.map(beat => (beat.mora.text(), beat.begins_word, beat.precedes_drop)) == expected
 }
 
+// Dictionary entries, with their numbers.
+const entries = [("おなか", 0), ("いたい", 2), ("きょう", 1), ("え", 0), ("ございます", 4)]
+
+fn written_number(number: Size, form: u8) -> Text {
+  digit = ["01234", "０１２３４", "⁰¹²³⁴", "⓪①②③④"][form % 4].char_list()[number]
+  if form % 8 < 4 { "{digit}" } else { "[{digit}]" }
+}
+
+type PastedEntries = List<(u8, u8, u8)> where 1 <= it.size <= 4
+
+test "however entries are pasted together, they're refused or fall as the dictionary says" (
+  pasted: PastedEntries,
+) {
+  var text = "", drops = List<Bool>()
+  for (pick, form, joint) in pasted {
+    (kana, number) = entries[pick % entries.size]
+    if not text.is_empty() { text.add(["", "", "+", " ", "、"][joint % 5]) }
+    text.add(kana + written_number(number, form))
+    drops.append(List.filled_by(Phrase.read(kana).beats.size, at => at + 1 == number))
+  }
+
+  beats = Phrase.read(text).beats catch _ { return }
+  expect beats.map(beat => beat.precedes_drop) == drops
+}
+
 // The pieces that README.md lists, with the letters that come before their last beat. They're
 // written out again here, so that the tests don't rely on the program's list.
 const listed_pieces = [
