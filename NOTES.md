@@ -50,6 +50,8 @@
   A 0 adds no drop, and doesn't cancel one that's marked.
 - Two accents in a row, as in `でんしゃ⓪①`, are refused, and the learner is told to keep the first.
   So is any number of two or more digits that begins with 0, such as `01`, `[01]` or `⁰¹`. 10 is ten.
+- Two numbers in one piece get the advice to put a space between the words only if the phrase has no
+  other mistake. So `ねつ②いたい②` is told that a word drops only once.
 - A raised digit isn't a plain number, so the ² of `ねつ²は` marks a drop.
 - `'`, `’`, `↓` and `¥` also mark a drop. Full-width marks and half-width kana are accepted.
 - Commas, full stops, `?` and `!` end a word and take no beat.

@@ -37,6 +37,10 @@ put it in brackets or a circle. Numbers in the meaning don't matter.
 That check has a limit. A number that's followed by a +, a space, punctuation or the phrase's end is
 always taken for a drop, so in `いちにち3 かい`, the 3 still marks one.
 
+Put a space between two entries from your dictionary. A piece (see below) that has two numbers, such
+as `おなか⓪いたい②`, is refused. A missing space isn't otherwise noticed: `おなかいたい②` is read as
+one word, and falls after な.
+
 ### When は is wa
 A *piece* is a whole word that has no +, or what the + signs divide a word into. When a piece is
 exactly one of these, its last beat is `wa`:
@@ -126,11 +130,11 @@ plain or circled is judged before that.
 - Words begin where you separated them, and nowhere else.
 - A drop follows each beat that you marked or numbered, and no other. A word's pitch falls there and
   nowhere else, and doesn't rise again.
-- A misplaced mark, number, + or small kana, a second drop in a word, a circled number next to
-  another number, a number of several digits that begins with 0, a plain number with kana right
-  after it, or a character that isn't part of the notation is always refused. A phrase that has kana
-  and none of those is accepted, unless it's refused for a sound, as かゃ is. Which sounds are
-  accepted, and which reason a mistake gets, are only tested.
+- A misplaced mark, number, + or small kana, a second drop in a word, a second number in a piece, a
+  circled number next to another number, a number of several digits that begins with 0, a plain
+  number with kana right after it, or a character that isn't part of the notation is always refused.
+  A phrase that has kana and none of those is accepted, unless it's refused for a sound, as かゃ is.
+  Which sounds are accepted, and which reason a mistake gets, are only tested.
 
 **Practicing.**
 - No chunk begins inside a word, and every beat is in exactly one chunk. Every pass begins where a

@@ -47,6 +47,7 @@ pub type Problem =
   | stray_drop
   | two_drops
   | two_numbers
+  | missing_space
   | number_too_large
   | number_before_kana
   | stray_plus
@@ -66,6 +67,7 @@ pub fn Problem.explain(self) -> Text {
     :stray_drop => "A drop goes right after a word's last high beat."
     :two_drops => "A word drops only once. Keep its first drop, or put a space between two words."
     :two_numbers => "A word takes one number. If your dictionary lists several, keep the first."
+    :missing_space => "There are two numbers in one word, so put a space between the words."
     :number_too_large => "A drop's number can't be more than its word's beats."
     :number_before_kana =>
       "Spell out a spoken number in kana. If it marks a drop, put a + after it."
@@ -121,6 +123,26 @@ fn becomes_kana(char: Char) -> Bool {
   unicode.nfkc("{char}").char_list().first() is some(first) and is_kana(first)
 }
 
+// In おなか⓪いたい②, the ② would be counted from the start of おなか.
+fn runs_entries_together(typed: [Char]) -> Bool {
+  claim result == not notation.has_one_entry_per_piece(typed)
+
+  typed.split_where(char => ends_word(char)).any(word => {
+    word.split_where(char => char == '+').any(piece => has_two_numbers(piece))
+  })
+}
+
+fn has_two_numbers(piece: [Char]) -> Bool {
+  claim result == not notation.has_one_number_at_most(piece)
+
+  first = piece.find_where(char => char.is_digit()) else return false
+  for at in first + 1..piece.size {
+    if piece[at].is_digit() and not piece[at - 1].is_digit() { return true }
+  }
+
+  false
+}
+
 spec fn is_about_sound(problem: Problem) -> Bool {
   problem is :unknown_sound(_) | :nothing_to_lengthen
 }
@@ -160,8 +182,12 @@ pub fn Phrase.read(text: Str) -> Phrase {
   if has_number_before_kana(raw) { fail Problem.number_before_kana }
 
   // This turns half-width kana, full-width marks and combining voicing marks into the usual ones.
-  beats = read_words(unicode.nfkc(text).char_list())
+  normalized = unicode.nfkc(text).char_list()
+  beats = read_words(normalized)
   if beats.is_empty() { fail Problem.no_kana }
+
+  // This comes last, so that any other mistake keeps its own reason.
+  if runs_entries_together(normalized) { fail Problem.missing_space }
   Phrase { beats }
 }
 
