@@ -1050,6 +1050,28 @@ test "a phrase that's changed into another by mistake, and back, leaves both rec
   expect learner.row("Yes") == "in 4 days 320 {yes} Yes"
 }
 
+test "a stumbled line that's changed into another shares its record, and gets its own back" {
+  var learner = Learner.with_two_records()
+  before = records()
+  _ = learner.correct(1, "{yes} = oops")
+  learner.maybe_restart()
+  expect learner.row("Yes") == "in 4 days 320 {yes} Yes"
+  expect learner.row("oops") == "in 4 days 320 {yes} oops"
+    and learner.screen().contains("0 are due")
+  _ = learner.correct(1, stomach)
+  expect learner.row(stomach) == "stumbled 240 {stomach}" and learner.marks() == [true, false]
+  expect records().lines() == before.lines()
+}
+
+test "correcting one of two lines that share a record leaves each with it" {
+  var learner = Learner.with_records("{two_phrases}{yes} = Here\n", ["{yes} = {yes_record}"])
+  _ = learner.correct(0, "はい1 = Yes")
+  learner.maybe_restart()
+  expect learner.row("Yes") == "in 4 days 320 はい1 Yes"
+  expect learner.row("Here") == "in 4 days 320 {yes} Here"
+  expect records() == "{yes} = {yes_record}\nはい1 = {yes_record}\n"
+}
+
 test "an edit is saved in the book even if the records can't be read" {
   Fs.files["book.progress"] = [0x82, 0xcd]
   var learner = Learner.new(two_phrases)
