@@ -168,8 +168,14 @@ pub fn App.save(edit self, path: Path, change: Change) {
 fn App.move_record(edit self, path: Path, old_line: Str, new_line: Str) {
   (from, to) = (Spelling.of(old_line), Spelling.of(new_line))
   if from.kana == to.kana { return }
-  is_shared = @entries.any(entry => book.parts(entry.text).0 == from.kana)
-  @progress.correct(path, Correction { from, to, is_shared })
+
+  // The corrected line is one of those that have the new kana part.
+  (is_from_shared, is_to_shared) = (@lines_with(from.kana) > 0, @lines_with(to.kana) > 1)
+  @progress.correct(path, Correction { from, to, is_from_shared, is_to_shared })
+}
+
+fn App.lines_with(self, kana: Str) -> Size {
+  @entries.count(entry => book.parts(entry.text).0 == kana)
 }
 
 pub fn App.return_to_list(edit self, path: Path) {

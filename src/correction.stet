@@ -17,8 +17,8 @@ pub fn Spelling.of(line: Str) -> Spelling {
   Spelling { kana, chunks: drawn }
 }
 
-// `is_shared` says that a line of the book still has the old kana part.
-pub data Correction { from: Spelling, to: Spelling, is_shared: Bool }
+// A kana part is shared if a line of the book other than the corrected one has it.
+pub data Correction { from: Spelling, to: Spelling, is_from_shared: Bool, is_to_shared: Bool }
 
 // The records of the old kana part and the new one.
 pub data Pair { from: Record?, to: Record? }
@@ -26,12 +26,16 @@ pub data Pair { from: Record?, to: Record? }
 spec fn is_stumbled(record: Record?) -> Bool { record?.standing is some(:stumbled(_)) }
 
 pub fn Correction.applied_to(self, before: Pair) -> Pair {
+  // A record that another line has is never changed or taken away.
+  claim if @is_from_shared { result.from == before.from }
+  claim if @is_to_shared and before.to is not none { result == before }
+
   // A record moves to a kana part that has none, with its tempo, gap and due date.
   claim if before.from is some(had) and before.to is none {
     result.to is some(moved)
       and moved.tempo == had.tempo
       and (if is_stumbled(had) { is_stumbled(moved) } else { moved == had })
-      and result.from == if @is_shared and is_stumbled(had) { before.from } else { none }
+      and result.from == if @is_from_shared and is_stumbled(had) { before.from } else { none }
   }
 
   // A new phrase changes no record.
@@ -40,14 +44,14 @@ pub fn Correction.applied_to(self, before: Pair) -> Pair {
   // A stumble stays due, under a kana part that's in the book.
   claim if is_stumbled(before.to) { result.to == before.to }
   claim if is_stumbled(before.from) {
-    if @is_shared { result.from == before.from } else { is_stumbled(result.to) }
+    if @is_from_shared { result.from == before.from } else { is_stumbled(result.to) }
   }
 
   // If both have a record, neither changes, except to keep a stumble due.
   claim if before.to is some(other) {
     result.from == before.from
       and result.to?.tempo == other.tempo
-      and (result.to == other or (is_stumbled(before.from) and not @is_shared))
+      and (result.to == other or (is_stumbled(before.from) and not @is_from_shared))
   }
 
   // A stumble that's passed on marks just the chunks that have the kana of a marked one.
@@ -62,9 +66,12 @@ pub fn Correction.applied_to(self, before: Pair) -> Pair {
     return if before.to is none { Pair { from: none, to: had } } else { before }
   }
 
-  if before.to is some(other) and (@is_shared or other.standing is :stumbled(_)) { return before }
+  if before.to is some(other) and (@is_from_shared or other.standing is :stumbled(_)) {
+    return before
+  }
+
   Pair {
-    from: if @is_shared or before.to is not none { had } else { none },
+    from: if @is_from_shared or before.to is not none { had } else { none },
     to: Record { tempo: before.to?.tempo else had.tempo, standing: :stumbled(@carry(marks)) },
   }
 }

@@ -11,8 +11,19 @@ fn stumbled(speed: Tempo, marks: [Size]) -> Record {
   Record { tempo: speed, standing: :stumbled(copy marks) }
 }
 
-fn correct(from: Str, to: Str, before: Pair, is_shared: Bool = false) -> Pair {
-  Correction { from: Spelling.of(from), to: Spelling.of(to), is_shared }.applied_to(before)
+fn correct(
+  from: Str,
+  to: Str,
+  before: Pair,
+  is_from_shared: Bool = false,
+  is_to_shared: Bool = false,
+) -> Pair {
+  Correction {
+    from: Spelling.of(from),
+    to: Spelling.of(to),
+    is_from_shared,
+    is_to_shared,
+  }.applied_to(before)
 }
 
 fn marks_after(from: Str, marks: [Size], to: Str) -> List<Size> {
@@ -53,9 +64,9 @@ test "a mark that isn't drawn isn't passed on" {
 }
 
 test "a line that shared the record is left with it only if it's stumbled" {
-  expect correct("あ", "あ1", Pair { from: scheduled(320), to: none }, is_shared: true)
+  expect correct("あ", "あ1", Pair { from: scheduled(320), to: none }, is_from_shared: true)
     == Pair { from: none, to: scheduled(320) }
-  expect correct("あ", "あ1", Pair { from: stumbled(240, [0]), to: none }, is_shared: true)
+  expect correct("あ", "あ1", Pair { from: stumbled(240, [0]), to: none }, is_from_shared: true)
     == Pair { from: stumbled(240, [0]), to: stumbled(240, [0]) }
 }
 
@@ -67,11 +78,11 @@ test "a record isn't moved onto another" {
     Pair { from: stumbled(240, [0]), to: stumbled(200, []) },
   )
 
-  expect correct("あ", "あ1", before, is_shared: each(false, true)) == before
+  expect correct("あ", "あ1", before, is_from_shared: each(false, true)) == before
 }
 
 test "a stumble is passed on to another record only if no line would be left with it" {
   before = Pair { from: stumbled(240, [0]), to: scheduled(200) }
   expect correct("あ", "あ1", before) == Pair { ..before, to: stumbled(200, [0]) }
-  expect correct("あ", "あ1", before, is_shared: true) == before
+  expect correct("あ", "あ1", before, is_from_shared: true) == before
 }

@@ -102,7 +102,12 @@ test "saves that are made at the same time all keep their records" {
 }
 
 fn respelling(from: Str, to: Str) -> Correction {
-  Correction { from: Spelling.of(from), to: Spelling.of(to), is_shared: false }
+  Correction {
+    from: Spelling.of(from),
+    to: Spelling.of(to),
+    is_from_shared: false,
+    is_to_shared: false,
+  }
 }
 
 const moved_line = "はい1 = tempo 200, gap 1, due 2027-01-09\n"

@@ -3,6 +3,7 @@ import clock { FakeClock }
 import io
 import system { FakeDisk }
 import zone
+import ./record_file
 
 with Fs, Disk, FileInfo, FileControl = FakeDisk.new(),
   Clock = FakeClock { ms: noon_on(8), frozen: true }
@@ -1070,6 +1071,31 @@ test "correcting one of two lines that share a record leaves each with it" {
   expect learner.row("Yes") == "in 4 days 320 はい1 Yes"
   expect learner.row("Here") == "in 4 days 320 {yes} Here"
   expect records() == "{yes} = {yes_record}\nはい1 = {yes_record}\n"
+}
+
+// The first line is あ. Other lines may have あ or い, and either may have any kind of record.
+fn Learner.with_any_sharing() -> Learner {
+  others = each("", "あ\n", "い\n", "い\nあ\n")
+  Learner.with_records("あ\n{others}", [
+    "あ = {each("???", "tempo 240, stumbled 1", "tempo 260, gap 2, due 2027-01-09")}",
+    "い = {each("???", "tempo 300, stumbled", yes_record)}",
+  ])
+}
+
+fn expect_other_lines_to_keep(before: record_file.Records) {
+  after = record_file.load("book")
+  for other in book.load("book")[1..] {
+    if before.get(other.text) is some(had) { expect after.get(other.text) == had }
+  }
+}
+
+test "no correction, nor undoing it, changes a record that another line has" {
+  var learner = Learner.with_any_sharing()
+  for kana in ["い", "あ"] {
+    before = record_file.load("book")
+    _ = learner.correct(0, kana)
+    expect_other_lines_to_keep(before)
+  }
 }
 
 test "an edit is saved in the book even if the records can't be read" {
