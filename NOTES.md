@@ -1,16 +1,7 @@
 # Notes
 
 ## Open questions
-- **What if the kana part that I correct a phrase to already has a record?** Moving onto it would
-  lose it, against rule 13, and could clear a stumble, against rule 11. So nothing moves: the line
-  takes that record, and the old kana part keeps its own. That goes for a new phrase too, and for a
-  record whose line has been deleted. Rule 11 comes first, though. If the edit would leave no line
-  with my stumble, that record becomes stumbled at its own tempo, and so loses its gap and date.
-- **What if another line still has the old kana part?** The record moves, so that line becomes new.
-  But by rule 11 a stumbled record is copied, and both lines stay due.
-- **Is it all right that a crash can part a correction from its record?** The book is saved first,
-  for rule 15, and saving both at once would take a third file, against rule 16. So a power cut or a
-  kill between the two saves leaves the record with the old kana part, as a failed save does.
+None.
 
 ## Rules that must always hold
 1. **The beats are right.** A small ya, yu or yo shares the beat before it. A small tsu or a long
@@ -30,13 +21,15 @@
    kana, ー, and signs that are read as kana, such as ㌘.
 10. **A saved line that's refused stays in my book as I wrote it,** listed with its reason, until I
     change it. That goes for one that an earlier version accepted, too.
-11. **A phrase that I stumbled on stays due** until I've practiced it cleanly.
+11. **A phrase that I stumbled on stays due** until I've practiced it cleanly. If I delete its line,
+    or change it into another line that has a record, the stumble waits with its kana part.
 12. **Practicing a phrase before it's due never puts its date off.**
 13. **Practicing never changes my book,** and saving one record never changes or loses another.
 14. **A phrase that I correct in the prompter never goes back to `new`,** while the records can be
     saved.
 15. **An edit that I cancel, or that isn't saved in my book, changes no record.**
 16. **The prompter writes only my book and its records,** though its limits allow any file.
+17. **Correcting one line never changes or takes away a record that another line has.**
 
 ## Other rules
 - The prompter has no dictionary, so a word is what the learner puts between spaces, together with
@@ -88,6 +81,8 @@
 - Saving an edit that changes a line's kana part moves the record that's saved at that moment. Its
   tempo, gap and date stay. A chunk has a `!` if one that was drawn with the same kana had one, so
   hiragana and katakana differ, and a refused line has none to pass on.
+- A line that's corrected to another's kana part brings its record along if that has none, so both
+  lines then have it.
 - A record that can't be moved stays with the old kana part, and the move isn't tried again. If it's
   stumbled, the corrected phrase gets a stumble that's kept like any other that can't be saved.
 - An edit that says "Not saved" moves no record, even if the disk failed after taking the new line.

@@ -93,10 +93,13 @@ Adding and deleting move no record. Nor does changing the book with another edit
 prompter can't tell a correction from a different phrase. The changed line is then new, and the
 record stays with the old kana part.
 
-- If the new kana part already has a record, even from a deleted line, your line takes that one, and
-  the old kana part keeps its own. If that would leave no line with your stumble, the record that
-  your line takes becomes stumbled.
-- If another line still has the old kana part, it becomes new, unless it's stumbled. Then both are.
+- If another line has the new kana part, with a record, your line shares that record, unchanged. Your
+  old one stays with the old kana part, stumble and all, as it does after a delete.
+- If the new kana part has a record but no line, your line takes that one, and the old kana part
+  keeps its own. If that would leave no line with your stumble, the record that your line takes
+  becomes stumbled.
+- If another line still has the old kana part, it keeps its record. Your line gets a copy, unless
+  the new kana part already has one.
 - If the records can't be read or saved, the edit is still saved in your book, and the list says
   what's wrong. The record stays with the old kana part, as it does if the power fails between the
   two saves. To move it later, change the line back with `e` before you practice it, and correct it
@@ -173,6 +176,7 @@ couldn't be read, the phrase is judged as new.
 - The records of the old and new kana parts, and their `!` marks, are worked out by the rules under
   Correcting a phrase. So your tempo, gap and due date carry over only if the new kana part has no
   record yet.
+- A record that another line has is never changed or taken away.
 - Moving a record loses no line of the file, except for lines that are read as the record of one of
   those two kana parts.
 - A record is moved in the file only after an edited line has been saved in the book.
@@ -191,7 +195,7 @@ couldn't be read, the phrase is judged as new.
   second save of it changes, and keeping a stumble whose save failed. Generated days of practice are
   compared with a plain model.
 - That a correction does move its record, so that the phrase isn't new. That takes in finding both
-  records, their chunks' kana and whether another line has the old kana part, writing the result,
+  records, their chunks' kana and whether another line has either kana part, writing the result,
   and what a failed save or a signal does. Generated corrections are compared with the same model.
 - The list's statuses and counts, which phrases a review takes and in what order, and when it ends.
 

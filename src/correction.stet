@@ -1,7 +1,7 @@
 // What becomes of a phrase's record when the learner corrects its kana part.
 import ./book
 import ./chunks
-import ./record { Record, stumbles_of }
+import ./record { Record, Standing, stumbles_of }
 
 // One version of a phrase: its kana part, and the kana that are drawn in each of its chunks.
 pub data Spelling { kana: Text, chunks: List<Text> }
@@ -30,20 +30,21 @@ pub fn Correction.applied_to(self, before: Pair) -> Pair {
   claim if @is_from_shared { result.from == before.from }
   claim if @is_to_shared and before.to is not none { result == before }
 
-  // A record moves to a kana part that has none, with its tempo, gap and due date.
+  // A record moves or is copied to a kana part that has none, with its tempo, gap and due date.
   claim if before.from is some(had) and before.to is none {
     result.to is some(moved)
       and moved.tempo == had.tempo
       and (if is_stumbled(had) { is_stumbled(moved) } else { moved == had })
-      and result.from == if @is_from_shared and is_stumbled(had) { before.from } else { none }
+      and result.from == if @is_from_shared { before.from } else { none }
   }
 
   // A new phrase changes no record.
   claim if before.from is none { result == before }
 
-  // A stumble stays due, under a kana part that's in the book.
+  // A stumble stays due, under a kana part that's in the book, unless the line has joined another
+  // that has a record.
   claim if is_stumbled(before.to) { result.to == before.to }
-  claim if is_stumbled(before.from) {
+  claim if is_stumbled(before.from) and not (@is_to_shared and before.to is not none) {
     if @is_from_shared { result.from == before.from } else { is_stumbled(result.to) }
   }
 
@@ -62,17 +63,22 @@ pub fn Correction.applied_to(self, before: Pair) -> Pair {
   }
 
   had = before.from else return before
-  :stumbled(marks) = had.standing else {
-    return if before.to is none { Pair { from: none, to: had } } else { before }
+  standing: Standing = match had.standing {
+    :stumbled(marks) => :stumbled(@carry(marks))
+    unchanged => unchanged
   }
 
-  if before.to is some(other) and (@is_from_shared or other.standing is :stumbled(_)) {
-    return before
+  other = before.to else return Pair {
+    from: if @is_from_shared { had } else { none },
+    to: Record { ..had, standing },
   }
 
-  Pair {
-    from: if @is_from_shared or before.to is not none { had } else { none },
-    to: Record { tempo: before.to?.tempo else had.tempo, standing: :stumbled(@carry(marks)) },
+  // Only a record that had no line can be made stumbled, and only if the stumble would have none.
+  if @is_from_shared or @is_to_shared or other.standing is :stumbled(_) { return before }
+  if standing is :stumbled(_) {
+    Pair { ..before, to: Record { ..other, standing } }
+  } else {
+    before
   }
 }
 

@@ -63,9 +63,9 @@ test "a mark that isn't drawn isn't passed on" {
   expect marks_after("ねつ2は", [0], "ねつ2+は").is_empty()
 }
 
-test "a line that shared the record is left with it only if it's stumbled" {
+test "a line that shared the record keeps it, and the corrected one gets a copy" {
   expect correct("あ", "あ1", Pair { from: scheduled(320), to: none }, is_from_shared: true)
-    == Pair { from: none, to: scheduled(320) }
+    == Pair { from: scheduled(320), to: scheduled(320) }
   expect correct("あ", "あ1", Pair { from: stumbled(240, [0]), to: none }, is_from_shared: true)
     == Pair { from: stumbled(240, [0]), to: stumbled(240, [0]) }
 }
@@ -78,11 +78,12 @@ test "a record isn't moved onto another" {
     Pair { from: stumbled(240, [0]), to: stumbled(200, []) },
   )
 
-  expect correct("あ", "あ1", before, is_from_shared: each(false, true)) == before
+  expect correct("あ", "あ1", before, each(false, true), each(false, true)) == before
 }
 
-test "a stumble is passed on to another record only if no line would be left with it" {
+test "a stumble is passed on to another record only if no other line has either" {
   before = Pair { from: stumbled(240, [0]), to: scheduled(200) }
   expect correct("あ", "あ1", before) == Pair { ..before, to: stumbled(200, [0]) }
   expect correct("あ", "あ1", before, is_from_shared: true) == before
+  expect correct("あ", "あ1", before, is_to_shared: true) == before
 }

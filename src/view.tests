@@ -843,13 +843,14 @@ fn expected_row(remembered: Remembered?, day: Int) -> Text {
 fn correct_model(edit model: Map<Text, Remembered>, from: Str, to: Str, listed: [Text]) {
   had = copy model.get(from) else return
   is_still_listed = listed.any(kana => kana == from)
+  has_joined_another = listed.count(kana => kana == to) > 1
   if edit model.get(to) is some(other) {
-    if had.is_stumbled and not is_still_listed { other.is_stumbled = true }
+    if had.is_stumbled and not (is_still_listed or has_joined_another) { other.is_stumbled = true }
     return
   }
 
   model[to] = had
-  if not (had.is_stumbled and is_still_listed) { _ = model.swap_remove(from) }
+  if not is_still_listed { _ = model.swap_remove(from) }
 }
 
 test "over any days of practice and corrections, the list agrees with a plain model" (
