@@ -1148,3 +1148,46 @@ test "a stumble that couldn't be saved follows its phrase's correction" {
   expect records().contains("はい1 = tempo 480, stumbled 1\n")
   expect not records().contains(if was_moved { yes } else { "{yes} = tempo 480" })
 }
+
+// Watches the rest of the practice. For each pass, returns its first and last letters, and its
+// beats' milliseconds.
+fn Learner.watch_to_end(edit self) -> List<Text> {
+  var passes = List<Text>()
+  while not @screen().contains("That's the whole phrase") {
+    seen = @watch_pass()
+    beats = seen.words().list()
+    passes.push("{beats[0].cut(':').0}-{beats[beats.size - 1]}")
+  }
+
+  passes
+}
+
+test "Space after Right loops the chunk that was being said, and brings it back" {
+  today = `きょ\う+は おなか+が いた\い+です+か`
+  var learner = Learner.with_records(today, ["{today} = tempo 160, gap 16, due 2027-01-08"])
+  _ = learner.press("r")
+  while learner.marked_letters() != some("u") { _ = learner.wait_a_beat() }
+  _ = learner.press(right.repeat(each(1, 2)) + " ")
+  expect learner.watch_to_end()
+    == ["kyo-wa:625", "kyo-wa:625", "kyo-wa:625", "kyo-ga:468", "kyo-ka:375", "kyo-ka:375"]
+  expect records() == "{today} = tempo 160, stumbled 1\n"
+}
+
+test "Space just after a stage holds the next chunk back" {
+  var learner = Learner.new(stomach)
+  _ = learner.press("\r")
+  for _ in 0..2 { _ = learner.watch_pass() }
+  _ = learner.press(" ")
+  passes = learner.watch_to_end()
+  expect passes[..4] == ["i-ka:625", "i-ka:625", "i-ka:625", "i-ka:468"]
+  expect passes[4..] == ["i-ka:375", "i-ka:375", "o-ka:375", "o-ka:375"]
+  expect records() == "{stomach} = tempo 160, stumbled 2\n"
+}
+
+test "Space before anything is said loops the chunk that the count-in is on" {
+  var learner = Learner.new(stomach)
+  _ = learner.press("\r" + left + " ")
+  expect learner.watch_to_end()
+    == ["o-ga:625", "o-ga:625", "o-ga:625", "o-ka:468", "o-ka:375", "o-ka:375"]
+  expect records() == "{stomach} = tempo 160, stumbled 1\n"
+}
