@@ -289,3 +289,45 @@ test "whatever is pressed, a looped chunk is heard with its neighbors before the
   while drill.step is not :finished { listener.hear_a_beat(edit drill) }
   expect listener.waiting.is_empty()
 }
+
+// Checks what Space would do now. `on_last_beat` is the drill as it was when the marker was last on
+// a beat.
+fn Drill.expect_space_as_on(self, on_last_beat: Drill?) {
+  if @step is :looping(_, _) | :rejoining(_) { return }
+  var late = copy self
+  late.mark_stumble()
+  if on_last_beat is some(earlier) {
+    var in_time = copy earlier
+    in_time.mark_stumble()
+    expect (late.step, late.newest, late.unjoined, late.stumbles)
+      == (in_time.step, in_time.newest, in_time.unjoined, in_time.stumbles)
+  } else {
+    expect late.pass().start == @pass().start and late.newest == @newest
+  }
+}
+
+test "whatever was pressed, Space in a count-in does what it would have on the last beat" (
+  is_review: Bool,
+  presses: List<(Press, u8)>,
+) {
+  phrase = Phrase.read(five_chunks)
+  var drill = if is_review { Drill.at_last_stage(phrase, 120) } else { Drill.new(phrase, 120) }
+  var on_last_beat: Drill? = none
+  for (press, beats) in presses {
+    match press {
+      :space => drill.mark_stumble()
+      :left => drill.step_earlier()
+      :right => drill.step_later()
+      :enter => drill.restart_pass()
+    }
+
+    drill.expect_space_as_on(on_last_beat)
+
+    // Half of the time, the next key comes in the same count-in.
+    for _ in 0..if beats % 2 == 0 { 0 } else { beats % 96 } {
+      drill.tick()
+      if drill.marker is :on_beat(_) { on_last_beat = drill }
+      drill.expect_space_as_on(on_last_beat)
+    }
+  }
+}
