@@ -8,10 +8,10 @@ None.
    vowel mark gets its own. No kana is lost or moved.
 2. **The pitch falls where I marked it,** and nowhere else in that word.
 3. **I'm never asked to start in the middle of a word,** and the chunks leave nothing out.
-4. **A phrase grows from its end,** one chunk at a time. The only exception is in a review, where a
-   phrase that's neither new nor stumbled starts at its last stage.
-5. **When I stumble, that chunk loops slowly,** and then rejoins its neighbors before anything new
-   is added.
+4. **A phrase grows from its end,** one chunk at a time. In a review, though, a phrase that's
+   neither new nor stumbled starts at its last stage. And Space goes back to the stage that I was on.
+5. **Space loops the chunk that I was saying, slowly,** and nothing new is added until it has
+   rejoined its neighbors.
 6. **Slowing down keeps the rhythm.** Every beat of a pass is as long as every other, at any speed.
 7. **I never lose a phrase** that I didn't delete.
 8. **The greetings and particles that README.md lists end in `wa`,** however I mark their drop. A は
@@ -59,7 +59,9 @@ None.
 - A moved loop takes the stumble with it, so rule 5 then applies to the chunk that it's moved to.
 - Left or Right, pressed while a chunk rejoins, isn't saved for later.
 - A stumble during a rejoining pass starts a new loop. The rejoining pass after that loop also takes
-  in all of the one that was cut short.
+  in all of the one that was cut short. Space in the count-in that follows a rejoining pass does the
+  same, since it acts as if it were pressed on that pass's last beat.
+- Space during a count-in doesn't undo a change of tempo, or the practice's having reached its end.
 - After rejoining, the stage that was interrupted is said twice from the start.
 - A line of the file that has a mistake can't be practiced. A draft that has one can't be saved.
 - A change is saved at once, into what the file holds then. If another program has rewritten the
@@ -74,7 +76,7 @@ None.
   due and for its next due date.
 - A practice that has reached its end still counts as having done so if Right starts it again.
 - Each press of Space is a stumble of its own, so a loop that's moved after a second press leaves
-  the first one's `!`. Before anything has been said, it's for the chunk that the count-in is on.
+  the first one's `!`.
 - A signal, or closing the terminal, leaves a practice as Ctrl-C does.
 - A stumble that can't be saved is kept for the rest of the run, and is tried again with each save
   and on quitting. Any other result that can't be saved by the time I leave the phrase is dropped.

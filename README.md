@@ -60,11 +60,16 @@ once with its neighbors at 80%. Then the building goes on.
 
 | Key | What it does |
 |-|-|
-| Space | Marks a stumble on the chunk under the marker, or during a count-in, the one just said. If you've paused, it also ends the pause and starts the slow loop |
+| Space | Marks a stumble on the chunk under the marker. If you've paused, it also ends the pause and starts the slow loop |
 | Left, Right | Adds or removes a chunk. During a loop, moves the loop to the next chunk that way. While a chunk rejoins, does nothing |
 | Up, Down | Changes the tempo |
 | Enter | Pauses or goes on. After the last pass, moves to the next phrase |
 | Esc | Goes back to the list |
+
+During a count-in, Space acts as if you'd pressed it on the last beat that the marker was on, so it
+undoes any adding or removing of chunks since. Before anything has been said, it's for the chunk that
+the count-in is on. In the count-in of a loop or a rejoining pass, it's for the chunk that's looping
+or was just said.
 
 ## Records
 A phrase's *record* says how it has gone. It belongs to the exact kana part of the line, so you can
@@ -143,11 +148,13 @@ plain or circled is judged before that.
 - No chunk begins inside a word, and every beat is in exactly one chunk. Every pass begins where a
   chunk does.
 - Left to itself, practice starts with the last chunk and grows by one chunk every two passes. By
-  hand, it also grows or shrinks one chunk at a time. The one exception is in a review, where a
-  phrase that's neither new nor stumbled starts whole.
+  hand, it also grows or shrinks one chunk at a time. In a review, though, a phrase that's neither
+  new nor stumbled starts whole, and a stumble can undo several of those steps.
 - A stumble loops the chunk under the marker three times, with beats at least half as long again.
   The chunk then rejoins the neighbors that have been added. If you move the loop, it's the chunk
   that you move it to that loops and rejoins.
+- Outside a loop or a rejoining pass, a stumble during a count-in has the chunk and the stage that it
+  would have had on the last beat. Before anything has been said, it loops the count-in's chunk.
 - From a stumble until a rejoining pass has been played to its end, no chunk is added or removed,
   whatever you do short of leaving the phrase. If another stumble cuts that pass short, the next
   rejoining pass takes in all of it.

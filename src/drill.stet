@@ -19,6 +19,9 @@ pub type Step =
 
 pub type Marker = counting(beats_left: Size) | on_beat(Size)
 
+// What a stumble is for: its chunk, the stage that it breaks, and any rejoining that it cuts short.
+data Spot { chunk: Size, newest: Size, unjoined: (Size, Size)? = none }
+
 pub type Drill {
   pub readonly chunks: List<Span>,
   // The earliest chunk that has been added so far.
@@ -26,9 +29,11 @@ pub type Drill {
   pub readonly step: Step = :building(0),
   pub readonly marker: Marker = :counting(count_in),
   pub readonly tempo: Tempo,
-  // The chunk under the marker. It stays through a count-in, since a stumble at the end of a pass
-  // is marked a moment later.
+  // The chunk under the marker. It stays through the count-in of a loop or a rejoining pass.
   pub readonly spoken: Size,
+  // Where the marker was last on a beat, since a stumble is often marked a moment later. It's none
+  // until something has been said.
+  last_said: Spot? = none,
   // The first and last chunks of a rejoining pass that another stumble cut short. The next
   // rejoining pass takes them in.
   pub readonly unjoined: (Size, Size)? = none,
@@ -37,7 +42,8 @@ pub type Drill {
   // This stays true if a key starts the practice again after its end.
   pub readonly has_reached_end: Bool = false,
 }
-  claim chunks.are_in_a_row(@chunks) and @newest <= @spoken < @chunks.size
+  claim chunks.are_in_a_row(@chunks) and @newest < @chunks.size and @spoken < @chunks.size
+  claim if is_recovering(@step) { @newest <= @spoken }
   claim if @step is :looping(chunk, _) { chunk == @spoken }
   claim if @step is :rejoining(chunk) { @newest <= chunk < @chunks.size }
   claim if @unjoined is some((first, last)) {
@@ -50,6 +56,17 @@ pub type Drill {
     first <= @spoken <= last and @chunks[@spoken].has(beat)
   }
 
+  // The last beat is remembered as it was, whatever happens before the next one.
+  claim if @marker is :on_beat(_) {
+    @last_said == spot_at(@spoken, @step, @newest, @chunks.size, @unjoined)
+  }
+
+  claim every method { @marker is :on_beat(_) or @last_said == old @last_said }
+  claim if @last_said is some(spot) {
+    spot.newest <= spot.chunk < @chunks.size
+      and if spot.unjoined is some((first, last)) { spot.newest <= first <= last < @chunks.size }
+  }
+
   // No key changes where the phrase is divided.
   claim every method { @chunks == old @chunks }
 
@@ -57,8 +74,9 @@ pub type Drill {
   claim every method except [tick, enter_chunk] { self == old self or @marker == :counting(3) }
   claim every method except [change_tempo] { @tempo == old @tempo }
 
-  // Chunks come and go one at a time, and never between a stumble and the end of its rejoining.
-  claim every method { old @newest - 1 <= @newest <= old @newest + 1 }
+  // Chunks come and go one at a time, unless a stumble undoes that, and never between a stumble and
+  // the end of its rejoining.
+  claim every method except [mark_stumble] { old @newest - 1 <= @newest <= old @newest + 1 }
   claim every method {
     if is_recovering(old @step) { @newest == old @newest }
   }
@@ -79,7 +97,7 @@ pub type Drill {
 
   // The latest stumble is wherever its loop is. No key forgets a stumble, or moves an earlier one.
   claim if @step is :looping(chunk, _) { @stumbles.last() == chunk }
-  claim every method except [mark_stumble, loop_on] {
+  claim every method except [mark_stumble] {
     if old @step is :looping(_, _) {
       @stumbles.size == (old @stumbles).size
         and every at in 0..@stumbles.size - 1 { @stumbles[at] == (old @stumbles)[at] }
@@ -123,11 +141,17 @@ fn chunks_in_pass(step: Step, newest: Size, count: Size, unjoined: (Size, Size)?
   }
 }
 
+fn spot_at(chunk: Size, step: Step, newest: Size, count: Size, unjoined: (Size, Size)?) -> Spot {
+  if step is not :rejoining(_) { return Spot { chunk, newest, unjoined } }
+  (first, last) = chunks_in_pass(step, newest, count, unjoined)
+  Spot { chunk, newest, unjoined: (first, last) }
+}
+
 pub fn Drill.new(phrase: Phrase, tempo: Tempo) -> Drill {
   // Practice begins with the last chunk alone.
   claim result.chunks == chunks.split(phrase.beats) and result.newest == result.chunks.size - 1
   claim result.step == :building(0) and result.marker == :counting(3) and result.tempo == tempo
-  claim result.stumbles.is_empty() and not result.has_reached_end
+  claim result.stumbles.is_empty() and not result.has_reached_end and result.last_said is none
 
   spans = chunks.split(phrase.beats)
   Drill { chunks: spans, newest: spans.size - 1, tempo, spoken: spans.size - 1 }
@@ -137,7 +161,7 @@ pub fn Drill.new(phrase: Phrase, tempo: Tempo) -> Drill {
 pub fn Drill.at_last_stage(phrase: Phrase, tempo: Tempo) -> Drill {
   claim result.chunks == chunks.split(phrase.beats) and result.newest == 0
   claim result.step == :building(0) and result.marker == :counting(3) and result.tempo == tempo
-  claim result.stumbles.is_empty() and not result.has_reached_end
+  claim result.stumbles.is_empty() and not result.has_reached_end and result.last_said is none
 
   Drill { chunks: chunks.split(phrase.beats), newest: 0, tempo, spoken: 0 }
 }
@@ -223,7 +247,7 @@ pub fn Drill.tick(edit self) {
   claim if before.step is :rejoining(_) and ends_pass { @step == :building(0) }
   claim if not ends_pass { @step == before.step }
 
-  // A stumble that's marked during a count-in is for the chunk that was just said.
+  // In a loop or a rejoining pass, a stumble during a count-in is for the chunk that was just said.
   claim if @marker is :counting(_) { @spoken == before.spoken }
 
   (first, last) = chunks_in_pass(@step, @newest, @chunks.size, @unjoined)
@@ -242,6 +266,7 @@ fn Drill.enter_chunk(edit self, chunk: Size) {
   require chunk <= chunks_in_pass(@step, @newest, @chunks.size, @unjoined).1
 
   @spoken = chunk
+  @last_said = spot_at(chunk, @step, @newest, @chunks.size, @unjoined)
   @marker = :on_beat(@chunks[chunk].start)
 }
 
@@ -263,21 +288,43 @@ fn Drill.end_pass(edit self) {
 pub fn Drill.restart_pass(edit self) { @marker = :counting(count_in) }
 
 pub fn Drill.mark_stumble(edit self) {
-  // The chunk under the marker loops slowly, and what has been built so far is kept.
-  claim @step == :looping(old @spoken, 0) and @marker is :counting(_) and @pace() is :slow
-  claim if old @marker is :on_beat(beat) { @pass().has(beat) }
-  claim @newest == old @newest
-  claim @stumbles == old @stumbles + [old @spoken]
+  spec before = old self
+  spec is_late = before.marker is :counting(_) and not is_recovering(before.step)
+  claim @step == :looping(@spoken, 0) and @marker is :counting(_) and @pace() is :slow
+  claim @stumbles == before.stumbles + [@spoken]
+
+  // The chunk under the marker loops, and what has been built so far is kept.
+  claim if not is_late { @spoken == before.spoken and @newest == before.newest }
+  claim if before.marker is :on_beat(beat) { @pass().has(beat) }
 
   // Only a rejoining pass has to be made up later.
-  claim if old @step is not :rejoining(_) { @unjoined == old @unjoined }
-  claim if old @step is :rejoining(_) {
+  claim if not is_late and before.step is not :rejoining(_) { @unjoined == before.unjoined }
+  claim if before.step is :rejoining(_) {
     @unjoined is some(owed)
-      and (old self).pass() == Span { start: @chunks[owed.0].start, end: @chunks[owed.1].end }
+      and before.pass() == Span { start: @chunks[owed.0].start, end: @chunks[owed.1].end }
   }
 
-  @stumbles.push(@spoken)
-  @loop_on(@spoken)
+  // A count-in changes nothing: the stumble is where it would have been on the last beat.
+  claim if not is_recovering(before.step) or before.marker is :on_beat(_) {
+    if before.last_said is some(spot) {
+      (@spoken, @newest, @unjoined) == (spot.chunk, spot.newest, spot.unjoined)
+    }
+  }
+
+  // Before anything has been said, it's for the chunk that the count-in is on.
+  claim if is_late and before.last_said is none {
+    @pass().start == before.pass().start and @newest == before.newest and @unjoined is none
+  }
+
+  spot = match @step {
+    :building(_) | :finished => @last_said else Spot { chunk: @newest, newest: @newest }
+    :looping(_, _) | :rejoining(_) => spot_at(@spoken, @step, @newest, @chunks.size, @unjoined)
+  }
+
+  @restart_pass()
+  @step = :looping(spot.chunk, 0)
+  (@spoken, @newest, @unjoined) = (spot.chunk, spot.newest, spot.unjoined)
+  @stumbles.push(spot.chunk)
 }
 
 // Adds a chunk. During a loop it moves the loop instead, for a stumble that was marked too late.
@@ -292,7 +339,7 @@ pub fn Drill.step_earlier(edit self) {
 
   match @step {
     :building(_) | :finished => if @newest > 0 { @build_from(@newest - 1) }
-    :looping(chunk, _) => if chunk > @newest { @loop_on(chunk - 1) }
+    :looping(chunk, _) => if chunk > @newest { @move_loop(chunk - 1) }
     :rejoining(_) => {}
   }
 }
@@ -309,19 +356,14 @@ pub fn Drill.step_later(edit self) {
 
   match @step {
     :building(_) | :finished => if @newest + 1 < @chunks.size { @build_from(@newest + 1) }
-    :looping(chunk, _) => if chunk + 1 < @chunks.size { @loop_on(chunk + 1) }
+    :looping(chunk, _) => if chunk + 1 < @chunks.size { @move_loop(chunk + 1) }
     :rejoining(_) => {}
   }
 }
 
-// Loops the latest stumble on `chunk`, and so moves it there if it was marked on another.
-fn Drill.loop_on(edit self, chunk: Size) {
-  require @newest <= chunk < @chunks.size and not @stumbles.is_empty()
-
-  if @step is :rejoining(_) {
-    (first, last) = chunks_in_pass(@step, @newest, @chunks.size, @unjoined)
-    @unjoined = (first, last)
-  }
+// The latest stumble moves with its loop.
+fn Drill.move_loop(edit self, chunk: Size) {
+  require @newest <= chunk < @chunks.size and @step is :looping(_, _)
 
   @restart_pass()
   @step = :looping(chunk, 0)
@@ -336,7 +378,6 @@ fn Drill.build_from(edit self, chunk: Size) {
   @restart_pass()
   @step = :building(0)
   @newest = chunk
-  @spoken = max(@spoken, chunk)
 }
 
 // Changes the tempo by `change`, unless that would take it out of range.
