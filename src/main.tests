@@ -2,6 +2,7 @@
 import clock { FakeClock }
 import sockets { FakeSignals }
 import system { FakeDisk, FakeEnv, FakeLog, FakeStdin, FakeStdout }
+import tasks
 import unix { FakeTerminal }
 
 with Env = FakeEnv { vars: Map(), arguments: ["book"] },
@@ -91,4 +92,24 @@ test "today is the local date" with Clock = FakeClock { ms: 1_799_438_400_000 } 
   _ = main()
   expect io.read_text("book.progress") == "はい = tempo 200, gap 1, due {due}\n"
   expect Stdout.out.contains("dates are in UTC") == (setting == "?")
+}
+
+test "a stumble that waited for unreadable records joins the marks that they have" {
+  run_as_written()
+  yes = "は\\い = tempo 320, gap 8, due 2027-01-12\n"
+  stomach = `おなか+が いた\い+です+か`
+  mended = "{yes}{stomach} = tempo 240, stumbled 1\n"
+  io.save("book", "は\\い\n{stomach}\n")
+  io.save("book.progress", concat([mended]) + [0xff])
+  Stdin.after(1s, "\x1b[B\r \x1b")
+  Stdin.after(4s, "q")
+  _ = tasks.all(
+    () => expect main() == 0,
+    () => {
+      _ = tasks.sleep(3s)
+      io.save("book.progress", mended)
+    },
+  )
+
+  expect io.read_text("book.progress") == "{yes}{stomach} = tempo 240, stumbled 1 2\n"
 }

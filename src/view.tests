@@ -1191,3 +1191,27 @@ test "Space before anything is said loops the chunk that the count-in is on" {
     == ["o-ga:625", "o-ga:625", "o-ga:625", "o-ka:468", "o-ka:375", "o-ka:375"]
   expect records() == "{stomach} = tempo 160, stumbled 1\n"
 }
+
+// Adds a line to the records that isn't UTF-8.
+fn spoil_records() { io.save("book.progress", concat([records(), "\n"]) + [0xff]) }
+
+fn mend_records() {
+  contents = io.read("book.progress")
+  io.save("book.progress", contents[..contents.size - 2])
+}
+
+fn Learner.with_two_unreadable_records() -> Learner {
+  _ = Learner.with_two_records()
+  spoil_records()
+  Learner.start()
+}
+
+test "a clean practice that began with unreadable records is judged by them once they're mended" {
+  var learner = Learner.with_two_unreadable_records()
+  _ = learner.press("\r")
+  learner.play_to_end()
+  mend_records()
+  _ = learner.press(escape)
+  expect learner.row(yes) == "in 4 days 320 {yes} Yes"
+  expect records().lines() == ["{yes} = {yes_record}", "{stomach} = tempo 240, stumbled 1"]
+}
