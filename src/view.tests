@@ -1215,3 +1215,65 @@ test "a clean practice that began with unreadable records is judged by them once
   expect learner.row(yes) == "in 4 days 320 {yes} Yes"
   expect records().lines() == ["{yes} = {yes_record}", "{stomach} = tempo 240, stumbled 1"]
 }
+
+type Mending = before_the_end | before_leaving | after_leaving
+
+// How a practice goes, and whether an earlier one in the same run was stumbled.
+type Plan { follows_stumble: Bool, keys_first: Text, is_finished: Bool, keys_last: Text }
+
+// Mends the records at `mending`, if that's given, and returns the record as it is after quitting.
+fn Learner.carry_out(edit self, plan: Plan, mending: Mending?) -> record.Record? {
+  if plan.follows_stumble { _ = @press("\r" + left + " " + escape) }
+  _ = @press("\r" + up + plan.keys_first)
+  if mending is some(:before_the_end) { mend_records() }
+  if plan.is_finished { @play_to_end() }
+  if mending is some(:before_leaving) { mend_records() }
+  _ = @press(plan.keys_last + up + escape)
+  if mending is some(:after_leaving) { mend_records() }
+  @state.progress.retry_stumbles("book")
+  record_file.load("book").get(@state.entries[0].text)
+}
+
+test "a practice that began with unreadable records ends as any other, but keeps their tempo" {
+  kana = "あ いうえおかき"
+  saved = each("???", "tempo 240, stumbled 1", "tempo 260, gap 2, due 2027-01-08", yes_record)
+  (keys_first, is_finished, keys_last) =
+    each(("", true, ""), ("", false, ""), (" ", false, ""), ("", true, " "))
+  plan = Plan { follows_stumble: each(false, true), keys_first, is_finished, keys_last }
+  mending = each(Mending.all)
+
+  var usual = Learner.with_records(kana, ["{kana} = {saved}"])
+  had = record_file.load("book").get(kana)
+  var expected = usual.carry_out(plan, none)
+  if had is some(before) and edit expected is some(after) { after.tempo = before.tempo }
+
+  // Only a stumble waits for the records after its practice has been left.
+  if mending is :after_leaving and is_finished and keys_last.is_empty() { expected = had }
+
+  // What the prompter last read may be nothing, or out of date.
+  was_read = each("", "{kana} = tempo 160, gap 16, due 2027-01-01")
+  var learner = Learner.with_records(kana, [was_read])
+  io.save("book.progress", "{kana} = {saved}")
+  spoil_records()
+  expect learner.carry_out(plan, mending) == expected
+}
+
+test "a stumbled line that's corrected while the records are unreadable harms no other's record" {
+  _ = Learner.with_any_sharing()
+  before = record_file.load("book")
+  spoil_records()
+  var learner = Learner.start()
+  _ = learner.press("\r " + escape)
+  _ = learner.correct(0, "い")
+  mend_records()
+  learner.state.progress.retry_stumbles("book")
+
+  after = record_file.load("book")
+  others = book.load("book")[1..].map(other => other.text)
+  if before.get("い") is some(had) and not others.is_empty() {
+    expect after.get("い") == had and after.get("あ")?.standing is some(:stumbled(_))
+  } else {
+    expect after.get("い")?.standing is some(:stumbled(_))
+    expect after.get("い")?.tempo == (before.get("い")?.tempo else 160)
+  }
+}
