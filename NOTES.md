@@ -1,7 +1,10 @@
 # Notes
 
 ## Open questions
-None.
+- **Does rule 18 cover a record that another prompter saves during my practice of a new phrase?**
+  I've taken it not to, since you settled that the later save wins, and that an open practice goes on
+  as before. So that practice is still judged as new, and replaces the other record, even one that a
+  correction has just moved there.
 
 ## Rules that must always hold
 1. **The beats are right.** A small ya, yu or yo shares the beat before it. A small tsu or a long
@@ -30,6 +33,8 @@ None.
 15. **An edit that I cancel, or that isn't saved in my book, changes no record.**
 16. **The prompter writes only my book and its records,** though its limits allow any file.
 17. **Correcting one line never changes or takes away a record that another line has.**
+18. **A phrase that has a record is never saved as if it were new,** unless it got that record from
+    outside this prompter after its practice had begun.
 
 ## Other rules
 - The prompter has no dictionary, so a word is what the learner puts between spaces, together with
@@ -72,6 +77,9 @@ None.
 - For one phrase, the later save wins whole, except that a save of only the tempo changes just that,
   in the record that the file holds by then. So does leaving a clean practice that was saved at its
   end. Neither clears a stumble that another prompter has saved.
+- A practice that begins while the records can't be read starts from the record that was last read,
+  if any. The tempo of the record that it finds stays, even if it was clean and due, or I pressed Up
+  or Down. If it's saved a second time, it's judged against what its first save found.
 - A practice that runs past midnight is dated by the day that it began on, both for whether it was
   due and for its next due date.
 - A practice that has reached its end still counts as having done so if Right starts it again.
@@ -87,6 +95,7 @@ None.
   lines then have it.
 - A record that can't be moved stays with the old kana part, and the move isn't tried again. If it's
   stumbled, the corrected phrase gets a stumble that's kept like any other that can't be saved.
+  When that's saved, the rules for a correction decide what it does to a record that's there.
 - An edit that says "Not saved" moves no record, even if the disk failed after taking the new line.
 - A practice that another prompter has open during a correction is saved under the old kana part.
 - Only phrases that are in the book, and aren't refused, count as due or give the next due date.

@@ -126,8 +126,11 @@ The tempo is from 60 to 480, and the gap from 1 to 32. After `stumbled` come the
 phrase has several lines, the last one counts. Any other line is kept and ignored. As in the book,
 saving writes LF endings.
 
-If the file can't be read or saved, the screen says so, and you can still practice. Two prompters
-keep each other's records, and for the same phrase the later save wins.
+If the file can't be read or saved, the screen says so, and you can still practice. A practice that
+began while it couldn't be read is judged against the record that's there when it's first saved, and
+leaves that record's tempo alone. If there's none, the phrase is new.
+
+Two prompters keep each other's records, and for the same phrase the later save wins.
 
 ## What's proved
 **Reading a phrase.** These start from the kana part of a line, once half-width kana, full-width
@@ -169,10 +172,10 @@ plain or circled is judged before that.
 
 **Records.** The proofs here and under Corrections say what a record should become. It's only tested
 that they're given the right record, date, tempo and stumbles, and that the result reaches the file.
-A practice is judged against the record that it began with. If it began with none because the file
-couldn't be read, the phrase is judged as new.
 - Every stumble is remembered to the end of its practice. Moving a loop moves only the latest.
 - A practice's tempo, gap, due date and `!` marks are worked out by the rules under Records.
+- A practice that began while the records couldn't be read is first saved by those rules, applied to
+  the record that the save finds, and that record keeps its tempo.
 - A stumble makes its record due on every date, and an unfinished practice never clears a stumble.
 - A practice before the due date never puts that date off.
 - Saving a record leaves every line of the file as it was, except for lines that are read as that
@@ -199,8 +202,8 @@ couldn't be read, the phrase is judged as new.
   time do to it.
 - The name of the file of records, and writing and reading its lines.
 - Finding a phrase's record, its starting tempo and today's date. When a practice is saved, what a
-  second save of it changes, and keeping a stumble whose save failed. Generated days of practice are
-  compared with a plain model.
+  second save of it changes, noticing that the records can't be read, and keeping a stumble whose
+  save failed. Generated days of practice are compared with a plain model.
 - That a correction does move its record, so that the phrase isn't new. That takes in finding both
   records, their chunks' kana and whether another line has either kana part, writing the result,
   and what a failed save or a signal does. Generated corrections are compared with the same model.

@@ -69,7 +69,14 @@ pub fn App.start_practice(edit self, path: Path) {
   phrase = book.phrase_of(entry.text) catch _ { return }
   (kana, meaning) = book.parts(entry.text)
   @progress.reload(path)
-  start = Start { kana, record: @progress.record_of(kana), date: local_date(@time_zone) }
+  start = Start {
+    kana,
+    record: @progress.record_of(kana),
+    date: local_date(@time_zone),
+    is_unread: @progress.is_unread(),
+    waiting: @progress.waiting_for(kana),
+  }
+
   speed = start.record?.tempo else @new_phrase_tempo
   @screen = :practicing(Practice.new(phrase, meaning, start, speed, @review?.place()))
 }
@@ -80,17 +87,19 @@ pub fn App.save_practice(edit self, path: Path) {
   claim never uses files except [files.read, record_file.save]
 
   if edit @screen is :practicing(current) {
-    if @progress.save(path, current.start.kana, current.update()) { current.has_been_saved = true }
+    found = @progress.save(path, current.start.kana, current.outcomes()) else return
+    current.note_save(found.record)
   }
 }
 
 pub fn App.end_practice(edit self, path: Path, exit: Exit) {
   claim never uses files except [files.read, record_file.save]
 
+  // This comes first, since the save may find that the phrase isn't new.
+  @save_practice(path)
   :practicing(ended) = @screen else return
   if ended.start.record is none { @new_phrase_tempo = ended.drill.tempo }
   if edit @review is some(current) { current.count(ended.drill.has_reached_end) }
-  @save_practice(path)
   @screen = :listing
   if @review.take() is some(current) {
     if exit is :to_next_phrase and current.done < current.rows.size {

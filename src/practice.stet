@@ -3,13 +3,22 @@ import time { Date }
 import extra/term_ui as ui
 import extra/tui { Color, Style }
 import ./drill { Drill }
+import ./outcome { Outcome }
 import ./phrase { Phrase }
 import ./record { Attempt, Record, Update }
 import ./staff { Cue }
 import ./tempo { Tempo }
 
 // What a practice is judged against, however long it goes on and however often it's saved.
-pub data Start { kana: Text, record: Record?, date: Date }
+pub data Start {
+  kana: Text,
+  record: Record?,
+  date: Date,
+  // If the records couldn't be read, `record` is only a guess until the practice is first saved.
+  is_unread: Bool,
+  // The phrase's earlier stumbles that haven't been saved yet. `record` takes them in.
+  waiting: List<Outcome>,
+}
 
 pub type Practice {
   phrase: Phrase,
@@ -18,7 +27,9 @@ pub type Practice {
   place_in_review: Text?,
   pub readonly start: Start,
   pub readonly drill: Drill,
-  pub has_been_saved: Bool = false,
+  has_been_saved: Bool = false,
+  // The practice didn't start at its record's tempo, since that was only found by its first save.
+  keeps_tempo: Bool = false,
   is_paused: Bool = false,
   // How many times a key has started a count-in. The beat's timer starts afresh with each.
   restarts: Int = 0,
@@ -46,24 +57,53 @@ pub fn Practice.new(
   Practice { drill, phrase, meaning, place_in_review, start }
 }
 
-fn Practice.judge(self) -> Update {
-  attempt = Attempt {
+fn Practice.attempt(self) -> Attempt {
+  Attempt {
     tempo: @drill.tempo,
     stumbles: @drill.stumbles,
     has_reached_end: @drill.has_reached_end,
   }
-
-  record.judge(@start.record, @start.date, attempt)
 }
 
+fn Practice.judge(self) -> Update { record.judge(@start.record, @start.date, @attempt()) }
+
 // What to save for the practice so far.
-pub fn Practice.update(self) -> Update {
+pub fn Practice.outcomes(self) -> List<Outcome> {
+  // A guess at the record is never saved.
+  claim if @start.is_unread and not @has_been_saved {
+    result == @start.waiting + [:unjudged(@start.date, @attempt())]
+  }
+
+  if @has_been_saved { return [:judged(@later_update())] }
+  own: Outcome = if @start.is_unread {
+    :unjudged(@start.date, @attempt())
+  } else {
+    :judged(@judge())
+  }
+
+  @start.waiting + [own]
+}
+
+fn Practice.later_update(self) -> Update {
+  kept = if @keeps_tempo { @start.record?.tempo } else { none }
   match @judge() {
+    :record(after) if after.standing is :stumbled(_) =>
+      :record(Record { ..after, tempo: kept else after.tempo })
+    _ if @keeps_tempo => :nothing
     // Saved twice, a clean practice would clear a stumble that another prompter saved in between.
-    :record(after) if @has_been_saved and after.standing is :scheduled(_, _) =>
-      :only_tempo(after.tempo)
+    :record(after) => :only_tempo(after.tempo)
     update => update
   }
+}
+
+// `found` is the record that the file held before that save.
+pub fn Practice.note_save(edit self, found: Record?) {
+  if @start.is_unread and not @has_been_saved {
+    @start.record = outcome.record_after(@start.waiting, found)
+    @keeps_tempo = found is not none
+  }
+
+  @has_been_saved = true
 }
 
 pub type Exit = to_list | to_next_phrase

@@ -1,14 +1,15 @@
 // The records as this run knows them, and what has gone wrong with their file.
 import io
 import ./correction { Correction, Pair }
-import ./record { Record, Update }
-import ./record_file { Records }
+import ./outcome { Outcome }
+import ./record { Record }
+import ./record_file { Records, Saved }
 
 pub type Progress {
   // It's frozen because the state of the interface is copied at every key and beat.
   saved: Frozen<Records> = Frozen.of(Records()),
-  // A stumbled phrase has to stay due even if its save fails, so its record waits here.
-  unsaved_stumbles: Records = Records(),
+  // A stumbled phrase has to stay due even if its save fails, so its outcomes wait here.
+  unsaved_stumbles: Map<Text, List<Outcome>> = Map(),
   read_failure: Text? = none,
   pub readonly save_failure: Text? = none,
 }
@@ -16,8 +17,14 @@ pub type Progress {
 pub fn Progress.new() -> Progress { Progress {} }
 
 pub fn Progress.record_of(self, kana: Str) -> Record? {
-  @unsaved_stumbles.get(kana) else @saved.get(kana)
+  outcome.record_after(@waiting_for(kana), @saved.get(kana))
 }
+
+pub fn Progress.waiting_for(self, kana: Str) -> List<Outcome> {
+  @unsaved_stumbles.get(kana) else []
+}
+
+pub fn Progress.is_unread(self) -> Bool { @read_failure is not none }
 
 pub fn Progress.failures(self) -> List<Text> {
   [@read_failure, @save_failure].filter_map(failure => failure)
@@ -33,29 +40,26 @@ pub fn Progress.reload(edit self, book_path: Path) {
   (@saved, @read_failure) = (Frozen.of(records), none)
 }
 
-// Returns false if the save failed.
-pub fn Progress.save(edit self, book_path: Path, kana: Str, update: Update) -> Bool {
-  var owed = update
-  if @unsaved_stumbles.swap_remove(kana) is some(had) and update.applied_to(had) is some(record) {
-    owed = :record(record)
-  }
+// What the file held for a phrase just before it was saved.
+pub data Found { record: Record? }
 
-  if owed is :nothing { return true }
-  if @write(() => record_file.save(book_path, kana, owed)) {
+// `outcomes` take the place of those that are waiting. Returns none if nothing was saved.
+pub fn Progress.save(edit self, book_path: Path, kana: Str, outcomes: [Outcome]) -> Found? {
+  if outcomes.all(each => each.is_idle()) { return none }
+  _ = @unsaved_stumbles.swap_remove(kana)
+  found = @write(() => record_file.save(book_path, kana, outcomes))
+  if found is not none {
     @retry_stumbles(book_path)
-    return true
+  } else if outcome.record_after(outcomes, none)?.standing is some(:stumbled(_)) {
+    @unsaved_stumbles[kana] = outcomes
   }
 
-  if owed is :record(record) and record.standing is :stumbled(_) {
-    @unsaved_stumbles[kana] = record
-  }
-
-  false
+  found
 }
 
 pub fn Progress.retry_stumbles(edit self, book_path: Path) {
-  for kana, record in copy @unsaved_stumbles {
-    if not @write(() => record_file.save(book_path, kana, :record(record))) { return }
+  for kana, outcomes in copy @unsaved_stumbles {
+    if @write(() => record_file.save(book_path, kana, outcomes)) is none { return }
     _ = @unsaved_stumbles.swap_remove(kana)
   }
 }
@@ -67,7 +71,8 @@ pub fn Progress.correct(edit self, book_path: Path, correction: Correction) {
 
   // A stumble that's waiting goes into the file first, so that it moves too.
   @retry_stumbles(book_path)
-  if @unsaved_stumbles.is_empty() and @write(() => record_file.correct(book_path, correction)) {
+  if @unsaved_stumbles.is_empty()
+      and @write(() => record_file.correct(book_path, correction)) is not none {
     return
   }
 
@@ -79,18 +84,21 @@ fn Progress.keep_corrected_stumble(edit self, correction: Correction) {
   (from, to) = (correction.from.kana, correction.to.kana)
   before = Pair { from: @record_of(from), to: @record_of(to) }
   after = correction.applied_to(before)
-  if after.from is none { _ = @unsaved_stumbles.swap_remove(from) }
-  if after.to != before.to and after.to is some(record) and record.standing is :stumbled(_) {
-    @unsaved_stumbles[to] = record
+
+  // Another line's record may not have been read, and the stumble would then have to stay here.
+  if after.from is none and not correction.is_to_shared { _ = @unsaved_stumbles.swap_remove(from) }
+  if after.to != before.to and before.from is some(had) and had.standing is :stumbled(_) {
+    @unsaved_stumbles.get_or_insert(to, []).push(:corrected(correction, had))
   }
 }
 
-fn Progress.write(edit self, save_file: fn() -> Records fails io.Error) -> Bool {
-  records = save_file() catch e {
+// Returns none if the save failed.
+fn Progress.write(edit self, save_file: fn() -> Saved fails io.Error) -> Found? {
+  Saved { records, found } = save_file() catch e {
     @save_failure = "The records can't be saved: {e}"
-    return false
+    return none
   }
 
   (@saved, @read_failure, @save_failure) = (Frozen.of(records), none, none)
-  true
+  Found { record: found }
 }

@@ -4,7 +4,8 @@ import io
 import time { Date }
 import ./book
 import ./correction { Correction, Pair }
-import ./record { Gap, Record, Standing, Update }
+import ./outcome { Outcome }
+import ./record { Gap, Record, Standing }
 import ./tempo { Tempo }
 
 // Each record is under the kana part of its phrase.
@@ -64,7 +65,8 @@ pub fn load(book_path: Path) -> Records {
   records_in(book.lines_of(contents))
 }
 
-fn apply(edit lines: List<Text>, kana: Str, update: Update) {
+// Returns the record that was there before.
+fn apply(edit lines: List<Text>, kana: Str, outcomes: [Outcome]) -> Record? {
   spec before = old lines
 
   // The only line that can change is one that holds this phrase's record.
@@ -73,11 +75,13 @@ fn apply(edit lines: List<Text>, kana: Str, update: Update) {
 
   found = lines.find_last_where(line => is_record_of(line, kana))
   current = if found is some(at) { record_in(lines[at]) } else { none }
-  line = line_for(kana, update.applied_to(current) else return)
+  line = line_for(kana, outcome.record_after(outcomes, current) else return current)
   if found is some(at) { lines[at] = line } else { lines.push(line) }
+  current
 }
 
-fn apply_correction(edit lines: List<Text>, correction: Correction) {
+// Returns the record that the old kana part had.
+fn apply_correction(edit lines: List<Text>, correction: Correction) -> Record? {
   // The only lines that can be lost are those that hold a record of either kana part.
   claim every line in old lines {
     lines.has(line)
@@ -88,27 +92,33 @@ fn apply_correction(edit lines: List<Text>, correction: Correction) {
   (from, to) = (correction.from.kana, correction.to.kana)
   before = Pair { from: record_among(lines, from), to: record_among(lines, to) }
   after = correction.applied_to(before)
-  if after.to != before.to and after.to is some(record) { apply(edit lines, to, :record(record)) }
+  if after.to != before.to and after.to is some(record) {
+    _ = apply(edit lines, to, [:judged(:record(record))])
+  }
 
   // All of its lines go, or an earlier one would count.
   if after.from is none { lines.retain(line => not is_record_of(line, from)) }
+  before.from
 }
 
 fn record_among(lines: [Text], kana: Str) -> Record? {
   record_in(try lines.last_where(line => is_record_of(line, kana)))
 }
 
-pub fn save(book_path: Path, kana: Str, update: Update) -> Records {
+// All the records after a save, and the phrase's own as it was before.
+pub data Saved { records: Records, found: Record? }
+
+pub fn save(book_path: Path, kana: Str, outcomes: [Outcome]) -> Saved {
   claim never uses files except [rewrite]
   claim rewrite.calls.size <= 1
   claim if succeeds { rewrite returned _ }
   claim before io.update(written, _, _, _) { written == path_beside(book_path) }
 
-  rewrite(book_path, (edit lines) => apply(edit lines, kana, update))
+  rewrite(book_path, (edit lines) => apply(edit lines, kana, outcomes))
 }
 
 // The record leaves one kana part and reaches the other in the same write.
-pub fn correct(book_path: Path, correction: Correction) -> Records {
+pub fn correct(book_path: Path, correction: Correction) -> Saved {
   claim never uses files except [rewrite]
   claim rewrite.calls.size <= 1
   claim if succeeds { rewrite returned _ }
@@ -118,19 +128,19 @@ pub fn correct(book_path: Path, correction: Correction) -> Records {
 }
 
 // Makes the change to what the file holds now, so that another prompter's records are kept.
-fn rewrite(book_path: Path, change: pure fn(edit List<Text>)) -> Records {
+fn rewrite(book_path: Path, change: pure fn(edit List<Text>) -> Record?) -> Saved {
   // One update replaces the file whole, or leaves it as it was.
   claim never uses files except [io.update]
   claim io.update.calls.size <= 1
   claim if succeeds { io.update returned _ }
 
   path = path_beside(book_path)
-  var lines = List<Text>()
+  var lines = List<Text>(), found: Record? = none
   io.update(path, wait: book.longest_wait, contents => {
     lines = book.lines_of((contents else []).utf8() else fail io.error(path, :not_utf8))
-    change(edit lines)
+    found = change(edit lines)
     lines.map(line => "{line}\n").join("").into_bytes()
   })
 
-  records_in(lines)
+  Saved { records: records_in(lines), found }
 }

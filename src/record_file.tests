@@ -1,6 +1,7 @@
 import system { FakeDisk }
 import tasks
 import ./correction { Spelling }
+import ./record { Update }
 
 with Fs, Disk, FileInfo, FileControl = FakeDisk.new()
 
@@ -8,10 +9,18 @@ const tomorrow = Date { year: 2027, month: 1, day: 9 }
 const learned = Record { tempo: 200, standing: :scheduled(1, tomorrow) }
 const learned_line = "はい = tempo 200, gap 1, due 2027-01-09\n"
 
+fn save_update(book_path: Path, kana: Str, update: Update) -> Records {
+  save(book_path, kana, [:judged(update)]).records
+}
+
 test "records are plain text, under the book's name with .progress added" {
   expect load("ward.txt").is_empty()
-  _ = save("ward.txt", "はい", :record(learned))
-  _ = save("ward.txt", `は\い、え`, :record(Record { tempo: 60, standing: :stumbled([0, 2]) }))
+  _ = save_update("ward.txt", "はい", :record(learned))
+  _ = save_update("ward.txt", `は\い、え`, :record(Record {
+    tempo: 60,
+    standing: :stumbled([0, 2]),
+  }))
+
   expect io.read_text("ward.txt.progress") == "{learned_line}は\\い、え = tempo 60, stumbled 1 3\n"
   expect not io.exists("ward.txt")
 }
@@ -33,7 +42,7 @@ test "a line that can't be understood is kept and ignored" {
 
   io.save("book.progress", "{line}\n")
   expect load("book").is_empty()
-  expect save("book", "はい", :record(learned)).get("はい") == learned
+  expect save_update("book", "はい", :record(learned)).get("はい") == learned
   expect io.read_text("book.progress") == "{line}\n{learned_line}"
 }
 
@@ -46,7 +55,7 @@ test "of two lines for one phrase, the last is read and saved" {
   earlier = "はい = tempo 100, stumbled 1\n"
   io.save("book.progress", earlier + learned_line)
   expect load("book").get("はい") == learned
-  _ = save("book", "はい", :only_tempo(220))
+  _ = save_update("book", "はい", :only_tempo(220))
   expect io.read_text("book.progress") == earlier + learned_line.replace("200", "220")
 }
 
@@ -64,7 +73,7 @@ test "each record reads back as it was last saved" (saves: List<(u8, Update)>) {
       :nothing => {}
     }
 
-    expect save("book", kana, update) == expected and load("book") == expected
+    expect save_update("book", kana, update) == expected and load("book") == expected
   }
 
   expect io.read_text("book.progress").lines().size == expected.size + 1
@@ -73,14 +82,14 @@ test "each record reads back as it was last saved" (saves: List<(u8, Update)>) {
 test "a file that isn't UTF-8 is neither read nor overwritten" {
   Fs.files["book.progress"] = [0x82, 0xcd]
   expect load("book") fails io.Error { reason: :not_utf8, .. }
-  expect save("book", "はい", :record(learned)) fails io.Error { reason: :not_utf8, .. }
+  expect save_update("book", "はい", :record(learned)) fails io.Error { reason: :not_utf8, .. }
   expect Fs.files["book.progress"] == [0x82, 0xcd]
 }
 
 test "a power cut leaves the old records or the new ones" {
   io.save("book.progress", "???\n")
   Disk.power_loss_after = each(0..10)
-  saved: Records? = some(save("book", "はい", :record(learned))) catch _ { none }
+  saved: Records? = some(save_update("book", "はい", :record(learned))) catch _ { none }
   Disk.restart(each(0..10))
   contents = io.read_text("book.progress")
   expect contents == "???\n{learned_line}" or (saved is none and contents == "???\n")
@@ -91,7 +100,7 @@ test "saves that are made at the same time all keep their records" {
   var saved: List<Text> = ["はい"]
   simulate(() => {
     results = tasks.map(["あ", "い", "う"], kana => {
-      _ = save("book", kana, :record(learned)) catch _ { return none }
+      _ = save_update("book", kana, :record(learned)) catch _ { return none }
       some("{kana}")
     })
 
@@ -115,7 +124,7 @@ const moved_line = "はい1 = tempo 200, gap 1, due 2027-01-09\n"
 test "a correction moves the record that counts, and leaves no earlier one to take its place" {
   others = "はい = ???\nえ = tempo 60,  stumbled 1\n"
   io.save("book.progress", "はい = tempo 100, stumbled 1\n" + learned_line + others)
-  expect correct("book", respelling("はい", "はい1")) == load("book")
+  expect correct("book", respelling("はい", "はい1")).records == load("book")
   expect io.read_text("book.progress") == others + moved_line
 }
 
@@ -129,7 +138,7 @@ test "a correction to a kana part that has a record leaves both lines as they we
 test "a power cut leaves a corrected record under just one of its kana parts" {
   io.save("book.progress", learned_line)
   Disk.power_loss_after = each(0..10)
-  saved: Records? = some(correct("book", respelling("はい", "はい1"))) catch _ { none }
+  saved: Saved? = some(correct("book", respelling("はい", "はい1"))) catch _ { none }
   Disk.restart(each(0..10))
   contents = io.read_text("book.progress")
   expect contents == moved_line or (saved is none and contents == learned_line)
@@ -137,7 +146,7 @@ test "a power cut leaves a corrected record under just one of its kana parts" {
 
 test "corrections that are made at the same time lose no record" {
   phrases = ["あ", "い", "う"]
-  for kana in phrases { _ = save("book", kana, :record(learned)) }
+  for kana in phrases { _ = save_update("book", kana, :record(learned)) }
   var moved = List<Text>()
   simulate(() => {
     results = tasks.map(phrases, kana => {

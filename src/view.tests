@@ -1277,3 +1277,12 @@ test "a stumbled line that's corrected while the records are unreadable harms no
     expect after.get("い")?.tempo == (before.get("い")?.tempo else 160)
   }
 }
+
+test "a practice that has found its record doesn't set the tempo for new phrases" {
+  var learner = Learner.with_two_unreadable_records()
+  _ = learner.press("\r" + up + " ")
+  mend_records()
+  _ = learner.press(escape)
+  expect learner.row(yes) == "stumbled 320 {yes} Yes"
+  expect learner.press("a{take_care}\r\r").contains("160 beats a minute")
+}
