@@ -1286,3 +1286,18 @@ test "a practice that has found its record doesn't set the tempo for new phrases
   expect learner.row(yes) == "stumbled 320 {yes} Yes"
   expect learner.press("a{take_care}\r\r").contains("160 beats a minute")
 }
+
+const has_changed = "The book has changed"
+
+test "a second prompter shows a corrected line before it practices it, and keeps the stumble" {
+  var first = Learner.with_two_records(), second = Learner.start()
+  _ = second.screen()
+  _ = first.correct(0, "はい1 = Yes")
+  screen = second.press("\r")
+  expect screen.contains("Phrases") and screen.contains(has_changed)
+  expect second.row("Yes") == "in 4 days 320 はい1 Yes"
+  expect second.press("\r").contains("320 beats a minute")
+  expect not second.press(" " + escape).contains(has_changed)
+  var later = Learner.start()
+  expect later.row("Yes") == "stumbled 320 はい1 Yes" and not records().contains(yes)
+}
