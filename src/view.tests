@@ -1301,3 +1301,35 @@ test "a second prompter shows a corrected line before it practices it, and keeps
   var later = Learner.start()
   expect later.row("Yes") == "stumbled 320 はい1 Yes" and not records().contains(yes)
 }
+
+const books = ["あ\nい", "い\nあ", "あ1\nい", "あ\nい = two", "あ", "熱\nあ\nい", "# Empty"]
+
+test "however the phrases have changed, the list shows them before it starts anything" {
+  (listed, now, key) = (each(books), each(books), each("\r", "r", "e"))
+  if listed == now { return }
+  var learner = Learner.new(listed)
+  _ = learner.screen()
+  io.save("book", now)
+  expect learner.press(key).contains(has_changed) and learner.state.screen is :listing
+  expect learner.state.entries == book.load("book")
+
+  // The next press does what it would in a prompter that had just been started.
+  var fresh = Learner.start()
+  _ = fresh.press(down.repeat(learner.state.selected) + key)
+  _ = learner.press(key)
+  expect learner.screen() == fresh.screen()
+}
+
+test "the list goes on if the book has the same phrases, is missing or can't be read" {
+  var learner = Learner.with_two_records(), usual = Learner.start()
+  key = each("\r", "r", "e")
+  expected = usual.press(key)
+  match each(0..4) {
+    0 => io.save("book", "# Ward\r\n\r\n" + two_phrases.replace("\n", "\r\n"))
+    1 => io.remove("book")
+    2 => Fs.files["book"] = [0xff]
+    else => Fs.denied = ["book"]
+  }
+
+  expect learner.press(key) == expected
+}
