@@ -73,6 +73,9 @@
   line being edited, both versions are kept. If the save fails, the draft stays open.
 - The file has to be UTF-8. Its lines may end in LF, CR LF or CR, and begin with a byte-order mark.
   Saving writes LF line endings, and drops those marks.
+- The book has changed if its phrases' lines differ in any way, including their meanings, spaces and
+  order. Comments, blank lines and line endings don't count. The selection then follows its line, or
+  keeps its row if that line is gone. A book that isn't a plain file, such as a pipe, is read once.
 - The records are read again whenever a practice or a review begins, or the list comes back.
 - For one phrase, the later save wins whole, except that a save of only the tempo changes just that,
   in the record that the file holds by then. So does leaving a clean practice that was saved at its

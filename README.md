@@ -21,6 +21,12 @@ A file that doesn't exist is made when you add your first phrase. In the list, E
 phrase, `r` reviews what's due, `a` adds a phrase, `e` edits, `d` deletes and `q` quits. You can also
 edit the file yourself. It has one phrase on each line, and lines that begin with `#` are comments.
 
+Enter, `r` and `e` look at the file first. If its phrases have changed, the list shows them afresh and
+says so, and nothing starts until you press again. If it's missing or can't be read, they go on with
+the phrases that are listed. So does a practice, review or draft that's already open, and so does
+Enter for the next phrase. If another prompter corrects a line meanwhile, your practice of it is
+saved under the old kana part, where a stumble isn't due.
+
 ## Writing a phrase
 | Write | To |
 |-|-|
@@ -207,6 +213,7 @@ that they're given the right record, date, tempo and stumbles, and that the resu
 - That a correction does move its record, so that the phrase isn't new. That takes in finding both
   records, their chunks' kana and whether another line has either kana part, writing the result,
   and what a failed save or a signal does. Generated corrections are compared with the same model.
+- Noticing that the book has changed.
 - The list's statuses and counts, which phrases a review takes and in what order, and when it ends.
 
 It's checked at run time that a phrase has a first beat, and that this begins a word. Indexes and

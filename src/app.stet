@@ -15,8 +15,10 @@ pub data Draft { text: Text = "", original: Entry? = none }
 
 pub type Screen = listing | practicing(Practice) | editing(Draft) | deleting(Entry)
 
-// What the list says after `r`, until the learner leaves it.
-pub type Notice = reviewed(reached_end: Size) | nothing_to_review(next_due: Date?)
+// What the list says after a key, until the learner leaves it.
+pub type Notice = reviewed(reached_end: Size) | nothing_to_review(next_due: Date?) | book_changed
+
+pub type Activity = practice | editing | review
 
 pub data App {
   entries: List<Entry>,
@@ -61,8 +63,45 @@ fn local_date(time_zone: Zone?) -> Date {
 
 pub fn App.selected_entry(self) -> Entry? { @entries.get(@selected) }
 
+// Starts nothing if the book's phrases have changed, since she chose from the ones that were
+// listed.
+pub fn App.start(edit self, path: Path, activity: Activity) {
+  claim never uses files except [files.read]
+
+  if @catch_up_with_book(path) {
+    @notice = :book_changed
+    return
+  }
+
+  if @notice is some(:book_changed) { @notice = none }
+  match activity {
+    :practice => @start_practice(path)
+    :review => @start_review(path)
+    :editing => if @selected_entry() is some(entry) {
+      @screen = :editing(Draft { text: entry.text, original: entry })
+    }
+  }
+}
+
+// Returns true if the phrases have changed. If the book can't be read, they stay as they're listed.
+fn App.catch_up_with_book(edit self, path: Path) -> Bool {
+  entries = (book.load_again(path) catch _ { none }) else return false
+  listed = replace(edit @entries, entries)
+  if listed.map(entry => entry.text) == @entries.map(entry => entry.text) { return false }
+
+  // The selection follows its line, or keeps its row if that line is gone.
+  chosen = listed.get(@selected)?.text
+  if @selected_entry()?.text != chosen {
+    @selected = @entries.find_where(entry => entry.text == chosen)
+      else min(@selected, max(@entries.size - 1, 0))
+  }
+
+  @refresh(path)
+  true
+}
+
 // A line with a mistake stays in the list, where its preview says what's wrong.
-pub fn App.start_practice(edit self, path: Path) {
+fn App.start_practice(edit self, path: Path) {
   claim never uses files except [files.read]
 
   entry = @selected_entry() else return
@@ -119,7 +158,7 @@ pub fn App.end_practice(edit self, path: Path, exit: Exit) {
   if @screen is :listing { @return_to_list(path) }
 }
 
-pub fn App.start_review(edit self, path: Path) {
+fn App.start_review(edit self, path: Path) {
   claim never uses files except [files.read]
 
   @refresh(path)

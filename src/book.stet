@@ -45,6 +45,12 @@ pub fn load(path: Path) -> List<Entry> {
   entries_of(lines_of(contents))
 }
 
+// Returns none if the book is missing, or is something like a pipe, which can only be read once.
+pub fn load_again(path: Path) -> List<Entry>? {
+  if io.stat(path)?.kind is not some(:file) { return none }
+  entries_of(lines_of(io.read_text(path)))
+}
+
 pub type Change = add(Text) | replace(Entry, Text) | remove(Entry)
 
 // Another program may have changed the file since it was read, so an entry is known by its text.

@@ -57,7 +57,7 @@ pub fn next_due_date(entries: [Entry], progress: Progress) -> Date? {
     .min()
 }
 
-// A review that's under way. The book can't be changed during one, so its rows stay right.
+// A review that's under way. The list doesn't change during one, so its rows stay right.
 pub data Review { rows: List<Size>, done: Size = 0, reached_end: Size = 0 }
 
 // Counts a phrase that the learner has left.

@@ -61,15 +61,15 @@ fn phrase_list(edit state: App, path: Path) {
 
   if state.selected_entry() is some(entry) {
     preview(entry.text, state.progress, :fixed(staff.line_height + 1))
-    if ui.is_pressed(:enter, help: "practice") { state.start_practice(path) }
-    if ui.is_pressed(:char('e'), help: "edit") {
-      state.screen = :editing(Draft { text: entry.text, original: entry })
-    }
-
+    if ui.is_pressed(:enter, help: "practice") { state.start(path, :practice) }
+    if ui.is_pressed(:char('e'), help: "edit") { state.start(path, :editing) }
     if ui.is_pressed(:char('d'), help: "delete") { state.screen = :deleting(entry) }
+  } else if ui.is_pressed(:enter) or ui.is_pressed(:char('e')) {
+    // There's nothing to start, but the book may have phrases by now.
+    state.start(path, :practice)
   }
 
-  if ui.is_pressed(:char('r'), help: "review") { state.start_review(path) }
+  if ui.is_pressed(:char('r'), help: "review") { state.start(path, :review) }
   if ui.is_pressed(:char('a'), help: "add") { state.screen = :editing(Draft {}) }
   if ui.is_pressed(:char('q'), help: "quit") { ui.quit() }
 }
@@ -82,6 +82,7 @@ fn notice_text(notice: Notice, due_count: Size) -> Text {
     }
     :nothing_to_review(some(date)) => "There's nothing to review, and nothing is due until {date}."
     :nothing_to_review(none) => "There's nothing to review."
+    :book_changed => "The book has changed, and this is what it has now. Press again to go on."
   }
 }
 

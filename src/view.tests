@@ -422,7 +422,16 @@ test "a paste of several lines is saved as one phrase" {
   expect io.read_text("book") == "いいえ\nはい = Yes please\n"
 }
 
-type Chore = add | reword | delete | cancel_edit | cancel_delete | practice | add_from_outside
+type Chore =
+  | add
+  | reword
+  | delete
+  | cancel_edit
+  | cancel_delete
+  | practice
+  | add_from_outside
+  | reword_during_outside_add
+
 type Chores = List<(Chore, u8)> where it.size <= 10
 
 test "the file loses only the phrases that were deleted or edited" (chores: Chores) {
@@ -434,6 +443,11 @@ test "the file loses only the phrases that were deleted or edited" (chores: Chor
     row = pick % listed.size
     at = lines.find(listed[row]) else panic("every listed phrase is in the file")
     _ = learner.press(up.repeat(learner.state.selected) + down.repeat(row))
+    if chore is not :add | :delete | :cancel_delete | :add_from_outside
+        and listed.size != book.load("book").size {
+      expect learner.press(if chore is :practice { "\r" } else { "e" }).contains(has_changed)
+    }
+
     match chore {
       :add => {
         _ = learner.press("aあ = {turn}\r")
@@ -452,6 +466,13 @@ test "the file loses only the phrases that were deleted or edited" (chores: Chor
       :practice => _ = learner.press("\rdy" + escape)
       :add_from_outside => {
         io.save("book", "い = {turn}\n" + io.read_text("book"))
+        lines.insert(0, "い = {turn}")
+      }
+      :reword_during_outside_add => {
+        _ = learner.press("e!")
+        io.save("book", "い = {turn}\n" + io.read_text("book"))
+        _ = learner.press("\r")
+        lines[at].add("!")
         lines.insert(0, "い = {turn}")
       }
     }
@@ -1332,4 +1353,22 @@ test "the list goes on if the book has the same phrases, is missing or can't be 
   }
 
   expect learner.press(key) == expected
+}
+
+test "the selection follows its line when the book changes, or keeps its row" {
+  (now, row) = each(("う\nえ\nあ\nい", 3), ("あ\nい1\nう", 1), ("い\nい", 1), ("う", 0))
+  var learner = Learner.new("あ\nい")
+  _ = learner.press(down)
+  io.save("book", now)
+  expect learner.press("e").contains(has_changed) and learner.state.selected == row
+}
+
+test "an open practice, review or draft goes on when the book changes" {
+  (keys, shows) = each(("\r", "last 1 of 2"), ("r", "2 of 2"), ("e", "Phrases"))
+  var learner = Learner.new(two_phrases)
+  _ = learner.press(keys)
+  io.save("book", take_care)
+  if keys != "e" { learner.play_to_end() }
+  screen = learner.press("\r")
+  expect screen.contains(shows) and not screen.contains(has_changed)
 }

@@ -155,10 +155,26 @@ fn signal_during_correction() {
   if not records.contains("あああああん = tempo 480") { panic("the record wasn't moved") }
 }
 
+fn two_prompters() {
+  save_huge_records()
+  var first = Running(), second = Running()
+  first.wait_for("50000 are due")
+  second.wait_for("50000 are due")
+  first.press("eん\r", then_shows: "due        480  あああああん")
+  second.press("\r", then_shows: "The book has changed")
+  second.press("\r", then_shows: "480 beats a minute")
+  second.end_with(" \x03", 130)
+  first.end_with("q", 0)
+  if not io.read_text("book.txt.progress").contains("あああああん = tempo 480, stumbled 1") {
+    panic("the stumble wasn't saved for the corrected line")
+  }
+}
+
 fn main() {
   first_session()
   huge_book()
   records_in_another_folder()
   huge_review()
   signal_during_correction()
+  two_prompters()
 }
