@@ -79,7 +79,8 @@
 - The records are read again whenever a practice or a review begins, or the list comes back.
 - For one phrase, the later save wins whole, except that a save of only the tempo changes just that,
   in the record that the file holds by then. So does leaving a clean practice that was saved at its
-  end. Neither clears a stumble that another prompter has saved.
+  end. Neither clears a stumble that another prompter has saved. And a practice that began while
+  the records couldn't be read adds its `!` marks to those that its first save finds.
 - A practice that begins while the records can't be read starts from the record that was last read,
   if any. The tempo of the record that it finds stays, even if it was clean and due, or I pressed Up
   or Down. If it's saved a second time, it's judged against what its first save found.
@@ -100,7 +101,6 @@
   stumbled, the corrected phrase gets a stumble that's kept like any other that can't be saved.
   When that's saved, the rules for a correction decide what it does to a record that's there.
 - An edit that says "Not saved" moves no record, even if the disk failed after taking the new line.
-- A practice that another prompter has open during a correction is saved under the old kana part.
 - Only phrases that are in the book, and aren't refused, count as due or give the next due date.
   "Still due" after a review counts the whole book.
 - In a review, stumbled phrases go in book order, and new lines with one kana part come up once.

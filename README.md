@@ -181,7 +181,8 @@ that they're given the right record, date, tempo and stumbles, and that the resu
 - Every stumble is remembered to the end of its practice. Moving a loop moves only the latest.
 - A practice's tempo, gap, due date and `!` marks are worked out by the rules under Records.
 - A practice that began while the records couldn't be read is first saved by those rules, applied to
-  the record that the save finds, and that record keeps its tempo.
+  the record that the save finds, and that record keeps its tempo. What happens when an earlier
+  stumble is waiting to be saved with it is only tested.
 - A stumble makes its record due on every date, and an unfinished practice never clears a stumble.
 - A practice before the due date never puts that date off.
 - Saving a record leaves every line of the file as it was, except for lines that are read as that
