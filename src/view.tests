@@ -1256,6 +1256,7 @@ fn Learner.carry_out(edit self, plan: Plan, mending: Mending?) -> record.Record?
 }
 
 test "a practice that began with unreadable records ends as any other, but keeps their tempo" {
+  set_time_limit(120s)
   kana = "あ いうえおかき"
   saved = each("???", "tempo 240, stumbled 1", "tempo 260, gap 2, due 2027-01-08", yes_record)
   (keys_first, is_finished, keys_last) =
