@@ -1,11 +1,5 @@
 # Notes
 
-## Open questions
-- **Does rule 18 cover a record that another prompter saves during my practice of a new phrase?**
-  I've taken it not to, since you settled that the later save wins, and that an open practice goes on
-  as before. So that practice is still judged as new, and replaces the other record, even one that a
-  correction has just moved there.
-
 ## Rules that must always hold
 1. **The beats are right.** A small ya, yu or yo shares the beat before it. A small tsu or a long
    vowel mark gets its own. No kana is lost or moved.
@@ -34,7 +28,7 @@
 16. **The prompter writes only my book and its records,** though its limits allow any file.
 17. **Correcting one line never changes or takes away a record that another line has.**
 18. **A phrase that has a record is never saved as if it were new,** unless it got that record from
-    outside this prompter after its practice had begun.
+    outside this prompter after its practice had begun. In that case the later save wins.
 
 ## Other rules
 - The prompter has no dictionary, so a word is what the learner puts between spaces, together with
