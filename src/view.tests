@@ -1,58 +1,12 @@
-// A Session runs the view with no terminal.
-import clock { FakeClock }
 import io
 import system { FakeDisk }
-import zone
 import ./record_file
-
-with Fs, Disk, FileInfo, FileControl = FakeDisk.new(),
-  Clock = FakeClock { ms: noon_on(8), frozen: true }
-
-const up = "\x1b[A"
-const down = "\x1b[B"
-const right = "\x1b[C"
-const left = "\x1b[D"
-const escape = "\x1b"
-const suspend = "\x1a"  // Ctrl-Z
-
-const ward = """
-  # On the ward
-  おなか+が いたい2+ですか = Does your stomach hurt?
-  お熱 = a mistake
-  はい1 = Yes
-
-  """
-
-type Learner { state: App, session: ui.Session }
-
-fn Learner.new(contents: Str) -> Learner {
-  io.save("book", contents)
-  Learner.start()
+import ./view_tests/helpers {
+  Learner, down, escape, has_changed, left, mend_records, noon_on, records, right, spoil_records,
+  stomach, suspend, take_care, three_phrases, two_phrases, up, ward, yes, yes_record,
 }
 
-// Starts a prompter on the files as they are.
-fn Learner.start() -> Learner {
-  state = App.open("book", zone.Zone.new_utc())
-  Learner { state, session: ui.Session.new((80, 24)) }
-}
-
-// The day is in January 2027.
-fn noon_on(day: Int) -> Int {
-  date = time.Date.of(2027, 1, day) else panic("January has that day")
-  (date.start_of_day() + 12h).ms()
-}
-
-fn Learner.screen(edit self) -> Text {
-  edit state = @state
-  @session
-    .render((edit provider) => with ui.View = edit provider { show(edit state, "book") })
-    .text()
-}
-
-fn Learner.press(edit self, keys: Str) -> Text {
-  @session.send_keys(keys)
-  @screen()
-}
+with Fs, Disk, FileInfo, FileControl = FakeDisk.new(), Clock = helpers.stopped_clock()
 
 test "the list shows each phrase, and draws the selected one" {
   var learner = Learner.new(ward)
@@ -76,30 +30,6 @@ test "a mistake that can't be seen is named by its code" {
 test "an empty book says so" {
   var learner = Learner.new("")
   expect learner.screen().contains("no phrases yet")
-}
-
-// Lets time pass until the view's next timer, and returns how long that was.
-fn Learner.wait_a_beat(edit self) -> Duration {
-  wait = @session.next_timeout() else panic("the marker has stopped")
-  @session.advance(wait)
-  _ = @screen()
-  wait
-}
-
-// The letters beneath the marker, on a phrase of one line. It's none during a count-in.
-fn Learner.marked_letters(edit self) -> Text? {
-  rows = @screen().lines().map(line => line.char_list())
-  column = try rows.filter_map(row => row.find('●')).first()
-  brackets = try rows.find_where(row => row.has('└'))
-  rows[brackets - 1][column - 1..].first_items(4).map(char => "{char}").join("").trim()
-}
-
-// Watches one pass, and returns each beat's letters and the milliseconds that it was marked for.
-fn Learner.watch_pass(edit self) -> Text {
-  while @marked_letters() is none { _ = @wait_a_beat() }
-  var seen = List<Text>()
-  while @marked_letters() is some(letters) { seen.push("{letters}:{@wait_a_beat().ms()}") }
-  seen.join(" ")
 }
 
 test "the marker builds the phrase from its end, in equal beats" {
@@ -481,29 +411,6 @@ test "the file loses only the phrases that were deleted or edited" (chores: Chor
   }
 }
 
-const yes = `は\い`
-const stomach = `おなか+が いた\い+です+か`
-const take_care = "おだいじに"
-const three_phrases = "{yes} = Yes\n{stomach}\n{take_care}\n"
-
-fn records() -> Text { io.read_text("book.progress") }
-
-fn Learner.with_records(contents: Str, lines: [Text]) -> Learner {
-  io.save("book.progress", lines.join("\n"))
-  Learner.new(contents)
-}
-
-fn Learner.play_to_end(edit self) {
-  while not @screen().contains("That's the whole phrase") { _ = @wait_a_beat() }
-}
-
-// Practices the selected phrase with no keys, and returns the list.
-fn Learner.practice_cleanly(edit self) -> Text {
-  _ = @press("\r")
-  @play_to_end()
-  @press(escape)
-}
-
 test "a practice is saved at its end, and judged afresh when it's left" {
   var learner = Learner.new(stomach)
   _ = learner.press("\r")
@@ -606,13 +513,6 @@ test "a save that fails is shown, and tried again when the phrase is left" {
   expect records() == "???\n{yes} = tempo 200, gap 1, due 2027-01-09\n"
 }
 
-// The first row of the list that has this text, with single spaces between its words.
-fn Learner.row(edit self, text: Str) -> Text {
-  screen = @screen()
-  line = screen.lines().first_where(line => line.contains(text)) else panic("{text} isn't listed")
-  line.replace("│", " ").words().list().join(" ")
-}
-
 test "a clean practice is listed, also after a restart, and a second that day changes nothing" {
   var learner = Learner.new(three_phrases)
   expect learner.screen().contains("0 are due") and learner.row(yes) == "new {yes} Yes"
@@ -688,13 +588,6 @@ test "records that can't be read are left as they are, and practice goes on" {
   expect learner.screen().contains("The records can't be read")
   expect learner.practice_cleanly().contains("The records can't be read")
   expect Fs.files["book.progress"] == [0x82, 0xcd]
-}
-
-// Whether each bracket on the screen has a `!`, from left to right.
-fn Learner.marks(edit self) -> List<Bool> {
-  screen = @screen()
-  brackets = screen.lines().last_where(line => line.contains(" └")) else panic("it's drawn")
-  brackets.words().map(bracket => bracket.contains("!"))
 }
 
 test "stumbles are marked until a clean practice, and a moved loop takes its mark along" {
@@ -921,28 +814,6 @@ test "over any days of practice and corrections, the list agrees with a plain mo
       model.count((part, had) => kana_parts.has(part) and (had.is_stumbled or had.due <= day))
     expect learner.screen().contains(["0 are due", "1 is due", "2 are due", "3 are due"][due_count])
   }
-}
-
-const yes_record = "tempo 320, gap 8, due 2027-01-12"
-const two_phrases = "{yes} = Yes\n{stomach}\n"
-
-// `stomach` is stumbled on the chunk with this number.
-fn Learner.with_two_records(marked: Int = 1) -> Learner {
-  Learner.with_records(two_phrases, [
-    "{yes} = {yes_record}",
-    "{stomach} = tempo 240, stumbled {marked}",
-  ])
-}
-
-// Opens the editor on a row, and types `line` in place of what's there.
-fn Learner.retype(edit self, row: Size, line: Str) {
-  _ = @press(up.repeat(@state.selected) + down.repeat(row))
-  _ = @press("e" + "\x7f".repeat(@state.entries[row].text.char_count()) + line)
-}
-
-fn Learner.correct(edit self, row: Size, line: Str) -> Text {
-  @retype(row, line)
-  @press("\r")
 }
 
 // What the list shows has to be the same after a restart.
@@ -1213,14 +1084,6 @@ test "Space before anything is said loops the chunk that the count-in is on" {
   expect records() == "{stomach} = tempo 160, stumbled 1\n"
 }
 
-// Adds a line to the records that isn't UTF-8.
-fn spoil_records() { io.save("book.progress", concat([records(), "\n"]) + [0xff]) }
-
-fn mend_records() {
-  contents = io.read("book.progress")
-  io.save("book.progress", contents[..contents.size - 2])
-}
-
 fn Learner.with_two_unreadable_records() -> Learner {
   _ = Learner.with_two_records()
   spoil_records()
@@ -1308,8 +1171,6 @@ test "a practice that has found its record doesn't set the tempo for new phrases
   expect learner.row(yes) == "stumbled 320 {yes} Yes"
   expect learner.press("a{take_care}\r\r").contains("160 beats a minute")
 }
-
-const has_changed = "The book has changed"
 
 test "a second prompter shows a corrected line before it practices it, and keeps the stumble" {
   var first = Learner.with_two_records(), second = Learner.start()
