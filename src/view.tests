@@ -3,7 +3,8 @@ import system { FakeDisk }
 import ./record_file
 import ./view_tests/helpers {
   Learner, down, escape, has_changed, left, mend_records, noon_on, records, right, spoil_records,
-  stomach, suspend, take_care, three_phrases, two_phrases, up, ward, yes, yes_record,
+  stomach, suspend, take_care, three_phrases, two_phrases, up, ward, write_files, write_two_records,
+  yes, yes_record,
 }
 
 with Fs, Disk, FileInfo, FileControl = FakeDisk.new(), Clock = helpers.stopped_clock()
@@ -47,7 +48,7 @@ test "the marker builds the phrase from its end, in equal beats" {
 test "a stumble slows every beat of its chunk alike, and then it rejoins" {
   var learner = Learner.new("チューブ1+を ください3")
   _ = learner.press("\r" + left)
-  while learner.marked_letters() != some("bu") { _ = learner.wait_a_beat() }
+  learner.wait_for_marker_on("bu")
   learner.session.advance(100ms)
   expect learner.press(each(" ", "\u{3000}")).contains("Just this chunk, at 60% speed (1/3)")
   for _ in 0..3 { expect learner.watch_pass() == "chu:625 u:625 bu:625 o:625" }
@@ -58,7 +59,7 @@ test "a stumble slows every beat of its chunk alike, and then it rejoins" {
 test "Left and Right don't skip the rejoining pass" {
   var learner = Learner.new(`きょう1+は けつあつ+を はかりま\す`)
   _ = learner.press("\r" + left + " ")
-  while not learner.screen().contains("Now join it up again") { _ = learner.wait_a_beat() }
+  learner.wait_until_shown("Now join it up again")
   screen = learner.press(each(left, right))
   expect screen.contains("Now join it up again")
   expect not screen.contains("longer") and not screen.contains("shorter")
@@ -97,7 +98,7 @@ test "a key that does nothing neither stretches a beat nor cuts it short" {
 test "a change of tempo in the middle of a loop leaves its beats equal" {
   var learner = Learner.new("チューブ1")
   _ = learner.press("\r ")
-  while learner.marked_letters() != some("u") { _ = learner.wait_a_beat() }
+  learner.wait_for_marker_on("u")
   learner.session.advance(100ms)
   _ = learner.press(up + up)
   for _ in 0..3 { expect learner.watch_pass() == "chu:500 u:500 bu:500" }
@@ -107,7 +108,7 @@ test "a change of tempo in the middle of a loop leaves its beats equal" {
 test "a pause holds the marker, and the pass is counted in again" {
   var learner = Learner.new("はい1")
   _ = learner.press("\r")
-  while learner.marked_letters() != some("i") { _ = learner.wait_a_beat() }
+  learner.wait_for_marker_on("i")
   expect learner.press("\r").contains("Paused")
   learner.session.advance(1h)
   expect learner.marked_letters() == "i"
@@ -118,7 +119,7 @@ test "a pause holds the marker, and the pass is counted in again" {
 test "a stumble that's marked while paused ends the pause, and its loop starts by itself" {
   var learner = Learner.new(`おなか+が いた\い+です+か`)
   _ = learner.press("\r")
-  while learner.marked_letters() != some("ta") { _ = learner.wait_a_beat() }
+  learner.wait_for_marker_on("ta")
   _ = learner.wait_a_beat()
   expect learner.press("\r").contains("Paused") and learner.marked_letters() == "i"
   expect not learner.press(each(" ", "\u{3000}")).contains("Paused")
@@ -144,7 +145,7 @@ fn Learner.come_back(edit self) {
 test "after Ctrl-Z, practice doesn't go on from the middle of a word" {
   var learner = Learner.new("チューブ1")
   _ = learner.press("\r")
-  while learner.marked_letters() != some("u") { _ = learner.wait_a_beat() }
+  learner.wait_for_marker_on("u")
   _ = learner.press(suspend)
   learner.session.advance(1h)
   expect learner.marked_letters() == "u" and learner.screen().contains("Paused")
@@ -594,8 +595,8 @@ test "stumbles are marked until a clean practice, and a moved loop takes its mar
   var learner = Learner.with_records(stomach, ["{stomach} = tempo 240, gap 4, due 2027-01-11"])
   expect learner.row(stomach) == "in 3 days 240 {stomach}" and learner.marks() == [false, false]
   _ = learner.press("\r")
-  while not learner.screen().contains("Say the whole phrase") { _ = learner.wait_a_beat() }
-  while learner.marked_letters() != some("ta") { _ = learner.wait_a_beat() }
+  learner.wait_until_shown("Say the whole phrase")
+  learner.wait_for_marker_on("ta")
   _ = learner.press(" ")
   expect learner.marks() == [false, true]
   _ = learner.press(left)
@@ -730,7 +731,7 @@ test "with nothing to review, r says so, with the next due date if there is one"
   expect not learner.screen().contains("nothing") and learner.press("r").contains("1 of 1")
 }
 
-// What the ticket's rules say of one phrase. Days are counted from the test's first.
+// What README.md's rules say of one phrase. Days are counted from the test's first.
 type Remembered { tempo: Int, gap: Int = 0, due: Int = 0, is_stumbled: Bool = false }
 
 type Visit {
@@ -888,11 +889,8 @@ test "an edit that's canceled, refused, not saved or only of the meaning changes
 }
 
 test "a phrase that's changed with another editor is new, and its record stays behind" {
-  before = {
-    _ = Learner.with_two_records()
-    records()
-  }
-
+  write_two_records()
+  before = records()
   var learner = Learner.new("はい1 = Yes\n{stomach}\n")
   expect learner.row("Yes") == "new はい1 Yes" and records() == before
   _ = learner.correct(0, "{yes} = Yes")
@@ -967,9 +965,9 @@ test "correcting one of two lines that share a record leaves each with it" {
 }
 
 // The first line is あ. Other lines may have あ or い, and either may have any kind of record.
-fn Learner.with_any_sharing() -> Learner {
+fn write_any_sharing() {
   others = each("", "あ\n", "い\n", "い\nあ\n")
-  Learner.with_records("あ\n{others}", [
+  write_files("あ\n{others}", [
     "あ = {each("???", "tempo 240, stumbled 1", "tempo 260, gap 2, due 2027-01-09")}",
     "い = {each("???", "tempo 300, stumbled", yes_record)}",
   ])
@@ -983,7 +981,8 @@ fn expect_other_lines_to_keep(before: record_file.Records) {
 }
 
 test "no correction, nor undoing it, changes a record that another line has" {
-  var learner = Learner.with_any_sharing()
+  write_any_sharing()
+  var learner = Learner.start()
   for kana in ["い", "あ"] {
     before = record_file.load("book")
     _ = learner.correct(0, kana)
@@ -1058,7 +1057,7 @@ test "Space after Right loops the chunk that was being said, and brings it back"
   today = `きょ\う+は おなか+が いた\い+です+か`
   var learner = Learner.with_records(today, ["{today} = tempo 160, gap 16, due 2027-01-08"])
   _ = learner.press("r")
-  while learner.marked_letters() != some("u") { _ = learner.wait_a_beat() }
+  learner.wait_for_marker_on("u")
   _ = learner.press(right.repeat(each(1, 2)) + " ")
   expect learner.watch_to_end()
     == ["kyo-wa:625", "kyo-wa:625", "kyo-wa:625", "kyo-ga:468", "kyo-ka:375", "kyo-ka:375"]
@@ -1085,7 +1084,7 @@ test "Space before anything is said loops the chunk that the count-in is on" {
 }
 
 fn Learner.with_two_unreadable_records() -> Learner {
-  _ = Learner.with_two_records()
+  write_two_records()
   spoil_records()
   Learner.start()
 }
@@ -1144,7 +1143,7 @@ test "a practice that began with unreadable records ends as any other, but keeps
 }
 
 test "a stumbled line that's corrected while the records are unreadable harms no other's record" {
-  _ = Learner.with_any_sharing()
+  write_any_sharing()
   before = record_file.load("book")
   spoil_records()
   var learner = Learner.start()

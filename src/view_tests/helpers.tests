@@ -44,6 +44,16 @@ pub const has_changed = "The book has changed"
 
 pub fn records() -> Text { io.read_text("book.progress") }
 
+pub fn write_files(contents: Str, record_lines: [Text]) {
+  io.save("book", contents)
+  io.save("book.progress", record_lines.join("\n"))
+}
+
+// `yes` is due in 4 days, and `stomach` is stumbled on the chunk with this number.
+pub fn write_two_records(marked: Int = 1) {
+  write_files(two_phrases, ["{yes} = {yes_record}", "{stomach} = tempo 240, stumbled {marked}"])
+}
+
 // Adds a line to the records that isn't UTF-8.
 pub fn spoil_records() { io.save("book.progress", concat([records(), "\n"]) + [0xff]) }
 
@@ -66,16 +76,13 @@ pub fn Learner.new(contents: Str) -> Learner {
 }
 
 pub fn Learner.with_records(contents: Str, lines: [Text]) -> Learner {
-  io.save("book.progress", lines.join("\n"))
-  Learner.new(contents)
+  write_files(contents, lines)
+  Learner.start()
 }
 
-// `stomach` is stumbled on the chunk with this number.
 pub fn Learner.with_two_records(marked: Int = 1) -> Learner {
-  Learner.with_records(two_phrases, [
-    "{yes} = {yes_record}",
-    "{stomach} = tempo 240, stumbled {marked}",
-  ])
+  write_two_records(marked)
+  Learner.start()
 }
 
 pub fn Learner.screen(edit self) -> Text {
@@ -128,9 +135,15 @@ pub fn Learner.watch_pass(edit self) -> Text {
   seen.join(" ")
 }
 
-pub fn Learner.play_to_end(edit self) {
-  while not @screen().contains("That's the whole phrase") { _ = @wait_a_beat() }
+pub fn Learner.wait_for_marker_on(edit self, letters: Str) {
+  while @marked_letters() != letters { _ = @wait_a_beat() }
 }
+
+pub fn Learner.wait_until_shown(edit self, text: Str) {
+  while not @screen().contains(text) { _ = @wait_a_beat() }
+}
+
+pub fn Learner.play_to_end(edit self) { @wait_until_shown("That's the whole phrase") }
 
 // Practices the selected phrase with no keys, and returns the list.
 pub fn Learner.practice_cleanly(edit self) -> Text {
