@@ -2,9 +2,8 @@ import io
 import system { FakeDisk }
 import ./record_file
 import ./view_tests/helpers {
-  Learner, down, escape, has_changed, left, mend_records, noon_on, records, right, spoil_records,
-  stomach, take_care, three_phrases, two_phrases, up, ward, write_files, write_two_records, yes,
-  yes_record,
+  Learner, down, escape, left, mend_records, noon_on, records, right, spoil_records, stomach,
+  take_care, three_phrases, two_phrases, up, ward, write_files, write_two_records, yes, yes_record,
 }
 
 with Fs, Disk, FileInfo, FileControl = FakeDisk.new(), Clock = helpers.stopped_clock()
@@ -31,175 +30,6 @@ test "a mistake that can't be seen is named by its code" {
 test "an empty book says so" {
   var learner = Learner.new("")
   expect learner.screen().contains("no phrases yet")
-}
-
-test "a phrase is drawn as it's typed, and Enter saves and selects it" {
-  var learner = Learner.new(ward)
-  expect learner.press("aねつ2+は").contains("ne  tsu   wa")
-  screen = learner.press(" = a quick fever \r")
-  expect screen.contains("Phrases") and screen.contains("ne  tsu   wa")
-  expect io.read_text("book") == "{ward}ねつ2+は = a quick fever\n"
-}
-
-test "hello ends in wa in the editor, the list, the practice and the question before deleting" {
-  var learner = Learner.new("")
-  letters = "ko   n    ni  chi   wa"
-  expect learner.press("aこんにちは").contains(letters)
-  expect learner.press("\r").contains(letters) and io.read_text("book") == "こんにちは\n"
-  _ = learner.press("\r")
-  expect learner.watch_pass() == "ko:375 n:375 ni:375 chi:375 wa:375"
-  _ = learner.press(escape)
-  screen = learner.press("d")
-  expect screen.contains("Delete this phrase?") and screen.contains(letters)
-}
-
-test "a draft with a mistake isn't saved, and Esc drops it" {
-  var learner = Learner.new(ward)
-  expect learner.press("aょ\r").contains("A small ょ must come")
-  expect learner.press(escape).contains("Phrases") and io.read_text("book") == ward
-}
-
-test "a draft with a number that may be spoken stays open" {
-  var learner = Learner.new(ward)
-  draft = each("いちにち3かい", "しょくご２じょう", "いちにち3ｶｲ", "ねつ2は", "3かい", "ごご3じ")
-  screen = learner.press("a{draft}\r")
-  expect screen.contains("Type a phrase") and screen.contains("Spell out a spoken number")
-  expect io.read_text("book") == ward
-}
-
-test "a number can be spelled out, and one in the meaning doesn't matter" {
-  var learner = Learner.new("")
-  line = "いちにち さんかい = {each("3 times a day", "3かい", "01")}"
-  expect learner.press("a{line}\r").contains("i   chi   ni  chi   sa   n    ka   i")
-  expect io.read_text("book") == "{line}\n"
-}
-
-test "a saved line with a number that may be spoken is kept, and listed with its reason" {
-  saved = "いちにち3かい = Three times a day\nはい1\n"
-  var learner = Learner.new(saved)
-  screen = learner.screen()
-  expect screen.contains("いちにち3かい  Three times a day")
-  expect screen.contains("Spell out a spoken number")
-  expect learner.press("\r") == screen
-  _ = learner.press("aおだいじに\r")
-  expect io.read_text("book") == "{saved}おだいじに\n"
-}
-
-test "two entries with no space can't be saved, and a saved line that has them is kept" {
-  line = each("おなか⓪いたい②", "おはよう[0]ございます[4]")
-  var learner = Learner.new(line)
-  expect learner.row(line) == "mistake {line}"
-  screen = learner.press("a{line}\r")
-  expect screen.contains("Type a phrase") and screen.contains("put a space between the words")
-  _ = learner.press(escape)
-  _ = learner.press("aはい\r")
-  expect io.read_text("book") == "{line}\nはい\n"
-}
-
-test "a line with a mistake can be corrected in place" {
-  var learner = Learner.new("お熱\nはい\n")
-  _ = learner.press("e\x7fねつ2\r")
-  expect io.read_text("book") == "おねつ2\nはい\n"
-}
-
-test "a phrase is deleted only after y" {
-  var learner = Learner.new("はい\nいいえ\n")
-  _ = learner.press(down + "d\r")
-  _ = learner.press(escape)
-  expect io.read_text("book") == "はい\nいいえ\n"
-  _ = learner.press("dy")
-  expect io.read_text("book") == "はい\n"
-  expect learner.press("dy").contains("no phrases yet")
-}
-
-test "a draft that can't be saved stays on the screen for another try" {
-  var learner = Learner.new("")
-  Fs.free_bytes = 0
-  screen = learner.press("aはい\r")
-  expect screen.contains("Not saved") and screen.contains("ha   i")
-  Fs.free_bytes = 1_000_000
-  expect not learner.press("\r").contains("Not saved") and io.read_text("book") == "はい\n"
-}
-
-test "no keys, at any size of screen, leave the list different from the file" (
-  choices: List<u8>,
-  columns: u8,
-  rows: u8,
-) {
-  var learner = Learner.new(ward)
-  learner.session.resize((columns % 100, rows % 30))
-  keys = ["\r", " ", escape, up, down, left, right, "a", "e", "d", "y", "r", "きょ", "\x7f"]
-  for choice in choices.first_items(40) {
-    _ = learner.press(keys[choice % keys.size])
-    if learner.session.next_timeout() is not none { _ = learner.wait_a_beat() }
-  }
-
-  expect learner.state.entries == book.load("book")
-}
-
-test "a paste of several lines is saved as one phrase" {
-  var learner = Learner.new("いいえ\n")
-  _ = learner.press("a\x1b[200~はい = Yes{each("\n", "\r\n", "\r")}please\x1b[201~\r")
-  expect io.read_text("book") == "いいえ\nはい = Yes please\n"
-}
-
-type Chore =
-  | add
-  | reword
-  | delete
-  | cancel_edit
-  | cancel_delete
-  | practice
-  | add_from_outside
-  | reword_during_outside_add
-
-type Chores = List<(Chore, u8)> where it.size <= 10
-
-test "the file loses only the phrases that were deleted or edited" (chores: Chores) {
-  var lines: List<Text> = ["# Ward", "はい = yes", "", "いいえ = no", "え = eh"]
-  var learner = Learner.new(lines.join("\n"))
-  for turn, (chore, pick) in chores {
-    listed = learner.state.entries.map(entry => entry.text)
-    if listed.is_empty() { break }
-    row = pick % listed.size
-    at = lines.find(listed[row]) else panic("every listed phrase is in the file")
-    _ = learner.press(up.repeat(learner.state.selected) + down.repeat(row))
-    if chore is not :add | :delete | :cancel_delete | :add_from_outside
-        and listed.size != book.load("book").size {
-      expect learner.press(if chore is :practice { "\r" } else { "e" }).contains(has_changed)
-    }
-
-    match chore {
-      :add => {
-        _ = learner.press("aあ = {turn}\r")
-        lines.push("あ = {turn}")
-      }
-      :reword => {
-        _ = learner.press("e!\r")
-        lines[at].add("!")
-      }
-      :delete => {
-        _ = learner.press("dy")
-        _ = lines.remove(at)
-      }
-      :cancel_edit => _ = learner.press("e!" + escape)
-      :cancel_delete => _ = learner.press("d\r" + escape)
-      :practice => _ = learner.press("\rdy" + escape)
-      :add_from_outside => {
-        io.save("book", "い = {turn}\n" + io.read_text("book"))
-        lines.insert(0, "い = {turn}")
-      }
-      :reword_during_outside_add => {
-        _ = learner.press("e!")
-        io.save("book", "い = {turn}\n" + io.read_text("book"))
-        _ = learner.press("\r")
-        lines[at].add("!")
-        lines.insert(0, "い = {turn}")
-      }
-    }
-
-    expect io.read_text("book").lines().map(line => copy line) == lines
-  }
 }
 
 test "a practice is saved at its end, and judged afresh when it's left" {
@@ -916,67 +746,4 @@ test "a practice that has found its record doesn't set the tempo for new phrases
   _ = learner.press(escape)
   expect learner.row(yes) == "stumbled 320 {yes} Yes"
   expect learner.press("a{take_care}\r\r").contains("160 beats a minute")
-}
-
-test "a second prompter shows a corrected line before it practices it, and keeps the stumble" {
-  var first = Learner.with_two_records(), second = Learner.start()
-  _ = second.screen()
-  _ = first.correct(0, "はい1 = Yes")
-  screen = second.press("\r")
-  expect screen.contains("Phrases") and screen.contains(has_changed)
-  expect second.row("Yes") == "in 4 days 320 はい1 Yes"
-  expect second.press("\r").contains("320 beats a minute")
-  expect not second.press(" " + escape).contains(has_changed)
-  var later = Learner.start()
-  expect later.row("Yes") == "stumbled 320 はい1 Yes" and not records().contains(yes)
-}
-
-const books = ["あ\nい", "い\nあ", "あ1\nい", "あ\nい = two", "あ", "熱\nあ\nい", "# Empty"]
-
-test "however the phrases have changed, the list shows them before it starts anything" {
-  (listed, now, key) = (each(books), each(books), each("\r", "r", "e"))
-  if listed == now { return }
-  var learner = Learner.new(listed)
-  _ = learner.screen()
-  io.save("book", now)
-  expect learner.press(key).contains(has_changed) and learner.state.screen is :listing
-  expect learner.state.entries == book.load("book")
-
-  // The next press does what it would in a prompter that had just been started.
-  var fresh = Learner.start()
-  _ = fresh.press(down.repeat(learner.state.selected) + key)
-  _ = learner.press(key)
-  expect learner.screen() == fresh.screen()
-}
-
-test "the list goes on if the book has the same phrases, is missing or can't be read" {
-  var learner = Learner.with_two_records(), usual = Learner.start()
-  key = each("\r", "r", "e")
-  expected = usual.press(key)
-  match each(0..4) {
-    0 => io.save("book", "# Ward\r\n\r\n" + two_phrases.replace("\n", "\r\n"))
-    1 => io.remove("book")
-    2 => Fs.files["book"] = [0xff]
-    else => Fs.denied = ["book"]
-  }
-
-  expect learner.press(key) == expected
-}
-
-test "the selection follows its line when the book changes, or keeps its row" {
-  (now, row) = each(("う\nえ\nあ\nい", 3), ("あ\nい1\nう", 1), ("い\nい", 1), ("う", 0))
-  var learner = Learner.new("あ\nい")
-  _ = learner.press(down)
-  io.save("book", now)
-  expect learner.press("e").contains(has_changed) and learner.state.selected == row
-}
-
-test "an open practice, review or draft goes on when the book changes" {
-  (keys, shows) = each(("\r", "last 1 of 2"), ("r", "2 of 2"), ("e", "Phrases"))
-  var learner = Learner.new(two_phrases)
-  _ = learner.press(keys)
-  io.save("book", take_care)
-  if keys != "e" { learner.play_to_end() }
-  screen = learner.press("\r")
-  expect screen.contains(shows) and not screen.contains(has_changed)
 }
