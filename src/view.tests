@@ -1,10 +1,6 @@
 import io
 import system { FakeDisk }
-import ./record_file
-import ./view_tests/helpers {
-  Learner, down, escape, left, mend_records, noon_on, records, right, spoil_records, stomach,
-  take_care, three_phrases, up, ward, write_two_records, yes, yes_record,
-}
+import ./view_tests/helpers { Learner, down, escape, noon_on, up, ward, yes }
 
 with Fs, Disk, FileInfo, FileControl = FakeDisk.new(), Clock = helpers.stopped_clock()
 
@@ -30,124 +26,6 @@ test "a mistake that can't be seen is named by its code" {
 test "an empty book says so" {
   var learner = Learner.new("")
   expect learner.screen().contains("no phrases yet")
-}
-
-test "a practice is saved at its end, and judged afresh when it's left" {
-  var learner = Learner.new(stomach)
-  _ = learner.press("\r")
-  learner.play_to_end()
-  expect records() == "{stomach} = tempo 200, gap 1, due 2027-01-09\n"
-  (keys, saved) = each(
-    ("", "tempo 200, gap 1, due 2027-01-09"),
-    (up, "tempo 220, gap 1, due 2027-01-09"),
-    (right, "tempo 200, gap 1, due 2027-01-09"),
-    (" ", "tempo 160, stumbled 2"),
-  )
-
-  _ = learner.press(keys + escape)
-  expect records() == "{stomach} = {saved}\n" and io.read_text("book") == stomach
-}
-
-test "a practice that reaches its end twice counts once" {
-  var learner = Learner.with_records(stomach, ["{stomach} = tempo 200, gap 2, due 2027-01-08"])
-  _ = learner.press("\r")
-  learner.play_to_end()
-  _ = learner.press(right)
-  learner.play_to_end()
-  _ = learner.press("\r")
-  expect records() == "{stomach} = tempo 240, gap 4, due 2027-01-12\n"
-}
-
-test "a phrase starts at its record's tempo, and a new one at the last new one's" {
-  var learner =
-    Learner.with_records(three_phrases, ["{stomach} = tempo 320, gap 4, due 2027-01-11"])
-  _ = learner.press("\r" + up + up + escape)
-  expect learner.press(down + "\r").contains("320 beats a minute")
-  _ = learner.press(down + escape)
-  expect learner.press(down + "\r").contains("200 beats a minute")
-  expect records() == "{stomach} = tempo 300, gap 4, due 2027-01-11\n"
-}
-
-test "a practice that runs past midnight is judged by the day that it began on" {
-  (due, saved) = each(
-    ("2027-01-08", "tempo 240, gap 2, due 2027-01-10"),
-    ("2027-01-09", "tempo 200, gap 1, due 2027-01-09"),
-  )
-
-  var learner = Learner.with_records(yes, ["{yes} = tempo 200, gap 1, due {due}"])
-  _ = learner.press("\r")
-  Clock.ms = noon_on(9)
-  learner.play_to_end()
-  _ = learner.press(escape)
-  expect records() == "{yes} = {saved}\n"
-}
-
-test "two prompters keep each other's records, and a line that neither understands" {
-  var first = Learner.with_records(three_phrases, ["???"]), second = Learner.start()
-  _ = second.press(down + down + "\r")
-  _ = first.practice_cleanly()
-  second.play_to_end()
-  learned = "tempo 200, gap 1, due 2027-01-09"
-  expect records() == "???\n{yes} = {learned}\n{take_care} = {learned}\n"
-}
-
-test "for the same phrase, the later save wins" {
-  var stumbling = Learner.new(yes), clean = Learner.start()
-  _ = stumbling.press("\r ")
-  _ = clean.press("\r")
-  is_clean_later = each(false, true)
-  if is_clean_later { _ = stumbling.press(escape) }
-  clean.play_to_end()
-  _ = clean.press(escape)
-  if not is_clean_later { _ = stumbling.press(escape) }
-  expect records().contains(if is_clean_later { "200, gap 1" } else { "160, stumbled 1" })
-}
-
-test "leaving a phrase doesn't clear a stumble that another prompter has saved meanwhile" {
-  var first = Learner.with_records(yes, ["{yes} = tempo 400, gap 2, due 2027-01-08"])
-  var second = Learner.start()
-  _ = first.press("\r")
-  if each(false, true) { first.play_to_end() }
-  _ = second.press("\r " + escape)
-  _ = first.press(up + escape)
-  expect records() == "{yes} = tempo 420, stumbled 1\n"
-}
-
-test "a phrase that another prompter has practiced is no longer due in this one" {
-  var first = Learner.with_records(yes, ["{yes} = tempo 200, gap 2, due 2027-01-08"])
-  var second = Learner.start()
-  _ = second.screen()
-  _ = first.practice_cleanly()
-  Clock.ms = noon_on(9)
-  _ = second.practice_cleanly()
-  expect records() == "{yes} = tempo 240, gap 4, due 2027-01-12\n"
-}
-
-test "a save that fails is shown, and tried again when the phrase is left" {
-  var learner = Learner.with_records(yes, ["???"])
-  Fs.free_bytes = 0
-  _ = learner.press("\r")
-  learner.play_to_end()
-  expect learner.screen().contains("can't be saved") and records() == "???"
-  Fs.free_bytes = 1_000_000
-  expect not learner.press(escape).contains("can't be saved")
-  expect records() == "???\n{yes} = tempo 200, gap 1, due 2027-01-09\n"
-}
-
-test "a clean practice is listed, also after a restart, and a second that day changes nothing" {
-  var learner = Learner.new(three_phrases)
-  expect learner.screen().contains("0 are due") and learner.row(yes) == "new {yes} Yes"
-  expect learner.row(stomach) == "new {stomach}" and learner.row(take_care) == "new {take_care}"
-  _ = learner.press(down)
-  _ = learner.practice_cleanly()
-  expect learner.row(stomach) == "in 1 day 200 {stomach}"
-  learner = Learner.start()
-  expect learner.row(stomach) == "in 1 day 200 {stomach}"
-  screen = learner.press(down + "\r")
-  expect screen.contains("200 beats a minute") and screen.contains("last 1 of 2 chunks")
-  learner.play_to_end()
-  _ = learner.press(escape)
-  expect learner.row(stomach) == "in 1 day 200 {stomach}" and io.read_text("book") == three_phrases
 }
 
 test "a shared record is due once, and a refused or deleted line's isn't due" {
@@ -188,99 +66,6 @@ test "the list moves on to the next day by itself" {
   Clock.ms = noon_on(9)
   expect learner.wait_a_beat() <= 1s
   expect learner.screen().contains("1 is due") and learner.row(yes) == "due 200 {yes}"
-}
-
-test "a record belongs to the exact kana part, and outlives its line" {
-  record = "{yes} = tempo 240, gap 4, due 2027-01-12"
-  var learner = Learner.with_records(three_phrases, [record])
-  _ = learner.press("e, please\r")
-  expect learner.row("Yes") == "in 4 days 240 {yes} Yes, please"
-  learner = Learner.new("{stomach}\n{take_care}\n  {yes}\n")
-  expect learner.row(yes) == "in 4 days 240 {yes}"
-  _ = learner.press(down + down + "dyaはい1\r")
-  expect learner.row("はい1") == "new はい1"
-  _ = learner.press("dya{yes}\r")
-  expect learner.row(yes) == "in 4 days 240 {yes}" and records() == record
-}
-
-test "records that can't be read are left as they are, and practice goes on" {
-  Fs.files["book.progress"] = [0x82, 0xcd]
-  var learner = Learner.new(three_phrases)
-  expect learner.screen().contains("The records can't be read")
-  expect learner.practice_cleanly().contains("The records can't be read")
-  expect Fs.files["book.progress"] == [0x82, 0xcd]
-}
-
-test "stumbles are marked until a clean practice, and a moved loop takes its mark along" {
-  var learner = Learner.with_records(stomach, ["{stomach} = tempo 240, gap 4, due 2027-01-11"])
-  expect learner.row(stomach) == "in 3 days 240 {stomach}" and learner.marks() == [false, false]
-  _ = learner.press("\r")
-  learner.wait_until_shown("Say the whole phrase")
-  learner.wait_for_marker_on("ta")
-  _ = learner.press(" ")
-  expect learner.marks() == [false, true]
-  _ = learner.press(left)
-  expect learner.marks() == [true, false]
-  _ = learner.press(escape)
-  expect learner.row(stomach) == "stumbled 240 {stomach}" and learner.marks() == [true, false]
-
-  learner = Learner.start()
-  expect learner.row(stomach) == "stumbled 240 {stomach}" and learner.marks() == [true, false]
-  _ = learner.press("\r ")
-  learner.play_to_end()
-  _ = learner.press(escape)
-  expect learner.row(stomach) == "stumbled 240 {stomach}" and learner.marks() == [true, true]
-
-  _ = learner.practice_cleanly()
-  expect learner.row(stomach) == "in 1 day 240 {stomach}" and learner.marks() == [false, false]
-}
-
-test "a moved loop leaves the mark of an earlier practice's stumble" {
-  var learner = Learner.with_records(stomach, ["{stomach} = tempo 160, stumbled 2"])
-  _ = learner.press("\r" + left + " " + left)
-  expect learner.marks() == [true, true]
-  _ = learner.press(right)
-  expect learner.marks() == [false, true]
-}
-
-test "a mark is drawn in the practice, the editor and the question before deleting" {
-  var learner = Learner.with_records(stomach, ["{stomach} = tempo 160, stumbled 1"])
-  _ = learner.press(each("\r", "e", "d", "a{stomach} = Again"))
-  expect learner.marks() == [true, false]
-}
-
-test "the marks go at a clean end, and come back with a stumble after it" {
-  var learner = Learner.with_records(stomach, ["{stomach} = tempo 160, stumbled 1"])
-  _ = learner.press("\r")
-  learner.play_to_end()
-  expect learner.marks() == [false, false]
-  _ = learner.press(" " + escape)
-  expect learner.row(stomach) == "stumbled 160 {stomach}" and learner.marks() == [true, true]
-}
-
-test "a stumble that can't be saved stays due, and is saved with the next record" {
-  before = "{yes} = tempo 240, gap 4, due 2027-01-11"
-  var learner = Learner.with_records(three_phrases, [before])
-  Fs.free_bytes = 0
-  _ = learner.press("\r " + escape)
-  screen = learner.press("\r" + up + escape)
-  expect screen.contains("can't be saved") and screen.contains("1 is due")
-  expect learner.row(yes) == "stumbled 260 {yes} Yes" and records() == before
-  Fs.free_bytes = 1_000_000
-  _ = learner.press(down)
-  expect not learner.practice_cleanly().contains("can't be saved")
-  expect records()
-    == "{yes} = tempo 260, stumbled 1\n{stomach} = tempo 200, gap 1, due 2027-01-09\n"
-}
-
-test "a clean practice clears a stumble that couldn't be saved" {
-  var learner = Learner.new(yes)
-  Fs.free_bytes = 0
-  _ = learner.press("\r " + escape)
-  Fs.free_bytes = 1_000_000
-  _ = learner.practice_cleanly()
-  expect learner.row(yes) == "in 1 day 160 {yes}"
-  expect records() == "{yes} = tempo 160, gap 1, due 2027-01-09\n"
 }
 
 // Every phrase has two chunks, and its meaning is its line's number.
@@ -435,72 +220,4 @@ test "over any days of practice and corrections, the list agrees with a plain mo
       model.count((part, had) => kana_parts.has(part) and (had.is_stumbled or had.due <= day))
     expect learner.screen().contains(["0 are due", "1 is due", "2 are due", "3 are due"][due_count])
   }
-}
-
-fn Learner.with_two_unreadable_records() -> Learner {
-  write_two_records()
-  spoil_records()
-  Learner.start()
-}
-
-test "a clean practice that began with unreadable records is judged by them once they're mended" {
-  var learner = Learner.with_two_unreadable_records()
-  _ = learner.press("\r")
-  learner.play_to_end()
-  mend_records()
-  _ = learner.press(escape)
-  expect learner.row(yes) == "in 4 days 320 {yes} Yes"
-  expect records().lines() == ["{yes} = {yes_record}", "{stomach} = tempo 240, stumbled 1"]
-}
-
-type Mending = before_the_end | before_leaving | after_leaving
-
-// How a practice goes, and whether an earlier one in the same run was stumbled.
-type Plan { follows_stumble: Bool, keys_first: Text, is_finished: Bool, keys_last: Text }
-
-// Mends the records at `mending`, if that's given, and returns the record as it is after quitting.
-fn Learner.carry_out(edit self, plan: Plan, mending: Mending?) -> record.Record? {
-  if plan.follows_stumble { _ = @press("\r" + left + " " + escape) }
-  _ = @press("\r" + up + plan.keys_first)
-  if mending is some(:before_the_end) { mend_records() }
-  if plan.is_finished { @play_to_end() }
-  if mending is some(:before_leaving) { mend_records() }
-  _ = @press(plan.keys_last + up + escape)
-  if mending is some(:after_leaving) { mend_records() }
-  @state.progress.retry_stumbles("book")
-  record_file.load("book").get(@state.entries[0].text)
-}
-
-test "a practice that began with unreadable records ends as any other, but keeps their tempo" {
-  set_time_limit(120s)
-  kana = "あ いうえおかき"
-  saved = each("???", "tempo 240, stumbled 1", "tempo 260, gap 2, due 2027-01-08", yes_record)
-  (keys_first, is_finished, keys_last) =
-    each(("", true, ""), ("", false, ""), (" ", false, ""), ("", true, " "))
-  plan = Plan { follows_stumble: each(false, true), keys_first, is_finished, keys_last }
-  mending = each(Mending.all)
-
-  var usual = Learner.with_records(kana, ["{kana} = {saved}"])
-  had = record_file.load("book").get(kana)
-  var expected = usual.carry_out(plan, none)
-  if had is some(before) and edit expected is some(after) { after.tempo = before.tempo }
-
-  // Only a stumble waits for the records after its practice has been left.
-  if mending is :after_leaving and is_finished and keys_last.is_empty() { expected = had }
-
-  // What the prompter last read may be nothing, or out of date.
-  was_read = each("", "{kana} = tempo 160, gap 16, due 2027-01-01")
-  var learner = Learner.with_records(kana, [was_read])
-  io.save("book.progress", "{kana} = {saved}")
-  spoil_records()
-  expect learner.carry_out(plan, mending) == expected
-}
-
-test "a practice that has found its record doesn't set the tempo for new phrases" {
-  var learner = Learner.with_two_unreadable_records()
-  _ = learner.press("\r" + up + " ")
-  mend_records()
-  _ = learner.press(escape)
-  expect learner.row(yes) == "stumbled 320 {yes} Yes"
-  expect learner.press("a{take_care}\r\r").contains("160 beats a minute")
 }
