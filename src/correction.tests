@@ -1,15 +1,6 @@
-import time { Date }
-import ./tempo { Tempo }
+import ./record { scheduled, stumbled }
 
 const stomach = `おなか+が いた\い+です+か`
-
-fn scheduled(speed: Tempo) -> Record {
-  Record { tempo: speed, standing: :scheduled(8, Date { year: 2027, month: 1, day: 12 }) }
-}
-
-fn stumbled(speed: Tempo, marks: [Size]) -> Record {
-  Record { tempo: speed, standing: :stumbled(copy marks) }
-}
 
 fn correct(
   from: Str,

@@ -267,6 +267,15 @@ fn Listener.hear_a_beat(edit self, edit drill: Drill) {
 
 type Press = space | left | right | enter
 
+fn Drill.press(edit self, key: Press) {
+  match key {
+    :space => @mark_stumble()
+    :left => @step_earlier()
+    :right => @step_later()
+    :enter => @restart_pass()
+  }
+}
+
 test "whatever is pressed, a looped chunk is heard with its neighbors before the phrase grows" (
   presses: List<(Press, u8)>,
 ) {
@@ -274,13 +283,7 @@ test "whatever is pressed, a looped chunk is heard with its neighbors before the
   for _ in 0..3 { drill.step_earlier() }
   for (press, beats) in presses {
     before = drill
-    match press {
-      :space => drill.mark_stumble()
-      :left => drill.step_earlier()
-      :right => drill.step_later()
-      :enter => drill.restart_pass()
-    }
-
+    drill.press(press)
     if drill.newest != before.newest { expect listener.waiting.is_empty() }
     if press is not :enter and drill != before { listener.slow_passes = 0 }
     for _ in 0..beats % 48 { listener.hear_a_beat(edit drill) }
@@ -314,13 +317,7 @@ test "whatever was pressed, Space in a count-in does what it would have on the l
   var drill = if is_review { Drill.at_last_stage(phrase, 120) } else { Drill.new(phrase, 120) }
   var on_last_beat: Drill? = none
   for (press, beats) in presses {
-    match press {
-      :space => drill.mark_stumble()
-      :left => drill.step_earlier()
-      :right => drill.step_later()
-      :enter => drill.restart_pass()
-    }
-
+    drill.press(press)
     drill.expect_space_as_on(on_last_beat)
 
     // Half of the time, the next key comes in the same count-in.

@@ -1,10 +1,10 @@
 fn date(text: Str) -> Date { Date.parse(text) else panic("it's a date") }
 
-fn scheduled(speed: Tempo, gap: Gap, due: Str) -> Record {
+pub fn scheduled(speed: Tempo, gap: Gap = 8, due: Str = "2027-01-12") -> Record {
   Record { tempo: speed, standing: :scheduled(gap, date(due)) }
 }
 
-fn stumbled(speed: Tempo, chunks: [Size]) -> Record {
+pub fn stumbled(speed: Tempo, chunks: [Size]) -> Record {
   Record { tempo: speed, standing: :stumbled(copy chunks) }
 }
 
