@@ -1,6 +1,7 @@
 // Types into the built program, PROGRAM, on a terminal of its own, and checks what it draws and
 // saves, and that it keeps time.
 import exec
+import file_details
 import io
 import settings
 import tasks
@@ -112,6 +113,17 @@ fn records_in_another_folder() {
   })
 }
 
+// A pipe gives its lines once, so a second look at the book would wait forever.
+fn book_in_a_pipe() {
+  file_details.make_pipe("pipe", 0x180)  // Only its owner can use it.
+  var prompter = Running.on("pipe")
+  io.save_or_print("pipe", add => add("は\\い\nおなか+が いた\\い+です+か\n"))
+  prompter.wait_for("おなか+が")
+  prompter.press("\r", then_shows: "160 beats a minute")
+  prompter.wait_for("ha   i")
+  prompter.quit()
+}
+
 // Every one of these phrases is different, and due.
 fn save_huge_records() {
   sounds = "あいうえおかきくけこ".char_list()
@@ -174,6 +186,7 @@ fn main() {
   first_session()
   huge_book()
   records_in_another_folder()
+  book_in_a_pipe()
   huge_review()
   signal_during_correction()
   two_prompters()

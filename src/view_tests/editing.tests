@@ -2,7 +2,9 @@
 import io
 import system { FakeDisk }
 import ../book
-import ./helpers { Learner, down, escape, has_changed, left, right, up, ward }
+import ./helpers {
+  Learner, down, escape, has_changed, left, records, right, stomach, two_phrases, up, ward,
+}
 
 with Fs, Disk, FileInfo, FileControl = FakeDisk.new(), Clock = helpers.stopped_clock()
 
@@ -104,6 +106,20 @@ test "a phrase is deleted only after y" {
   _ = learner.press("dy")
   expect io.read_text("book") == "はい\n"
   expect learner.press("dy").contains("no phrases yet")
+}
+
+test "a deletion that can't be saved stays on the screen for another try" {
+  var learner = Learner.with_two_records()
+  before = records()
+  _ = learner.press("d")
+  spoiled = concat([two_phrases]) + [0xff]
+  io.save("book", spoiled)
+  screen = learner.press("y")
+  expect screen.contains("Delete this phrase?") and screen.contains("Not saved")
+  expect io.read("book") == spoiled
+  io.save("book", two_phrases)
+  expect learner.press("y").contains("Phrases")
+  expect io.read_text("book") == "{stomach}\n" and records() == before
 }
 
 test "no keys, at any size of screen, leave the list different from the file" (

@@ -1,7 +1,9 @@
 // Practicing a phrase: the marker, its timing, and what each key does to them.
 import system { FakeDisk }
 import extra/term_ui as ui
-import ./helpers { Learner, down, escape, left, records, right, stomach, suspend, up, ward }
+import ./helpers {
+  Learner, down, escape, left, records, right, stomach, suspend, up, ward, write_two_records, yes,
+}
 
 with Fs, Disk, FileInfo, FileControl = FakeDisk.new(), Clock = helpers.stopped_clock()
 
@@ -33,6 +35,16 @@ test "Esc goes back to the list, and a line with a mistake can't be practiced" {
   expect not learner.press("\r").contains("Phrases")
   expect learner.press(escape).contains("Phrases")
   expect learner.press(down + "\r").contains("熱 isn't kana")
+}
+
+test "Enter after the last pass stops at a line with a mistake, and doesn't skip it" {
+  write_two_records()
+  var learner = Learner.new("{yes}\nお熱\n{stomach}\n")
+  _ = learner.press("\r")
+  learner.play_to_end()
+  screen = learner.press("\r")
+  expect screen.contains("Phrases") and screen.contains("熱 isn't kana")
+  expect learner.state.selected == 1
 }
 
 // Stumbles.
@@ -94,6 +106,31 @@ test "Space just after a stage holds the next chunk back" {
   expect passes[..4] == ["i-ka:625", "i-ka:625", "i-ka:625", "i-ka:468"]
   expect passes[4..] == ["i-ka:375", "i-ka:375", "o-ka:375", "o-ka:375"]
   expect records() == "{stomach} = tempo 160, stumbled 2\n"
+}
+
+test "Space in a count-in doesn't undo a change of tempo" {
+  var learner = Learner.new(stomach)
+  _ = learner.press("\r")
+  for _ in 0..2 { _ = learner.watch_pass() }
+  expect learner.press(up + " ").contains("180 beats a minute")
+  passes = learner.watch_to_end()
+  expect passes[..4] == ["i-ka:555", "i-ka:555", "i-ka:555", "i-ka:416"]
+  expect passes[4..] == ["i-ka:333", "i-ka:333", "o-ka:333", "o-ka:333"]
+  expect records() == "{stomach} = tempo 180, stumbled 2\n"
+}
+
+test "Space just after a rejoining pass loops its last chunk, and rejoins all of it again" {
+  today = `きょ\う+は おなか+が いた\い+です+か`
+  var learner = Learner.with_records(today, ["{today} = tempo 320, gap 8, due 2027-01-08"])
+  _ = learner.press("r")
+  learner.wait_for_marker_on("kyo")
+  _ = learner.press(" ")
+  for _ in 0..3 { expect learner.watch_pass() == "kyo:312 u:312 wa:312" }
+  expect learner.watch_pass() == "kyo:234 u:234 wa:234 o:234 na:234 ka:234 ga:234"
+  _ = learner.press(" ")
+  expect learner.watch_to_end()
+    == ["o-ga:312", "o-ga:312", "o-ga:312", "kyo-ka:234", "kyo-ka:187", "kyo-ka:187"]
+  expect records() == "{today} = tempo 320, stumbled 1 2\n"
 }
 
 test "Space before anything is said loops the chunk that the count-in is on" {

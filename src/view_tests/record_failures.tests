@@ -74,6 +74,18 @@ test "a clean practice that began with unreadable records is judged by them once
   expect records().lines() == ["{yes} = {yes_record}", "{stomach} = tempo 240, stumbled 1"]
 }
 
+test "a practice starts from the record that was last read, but keeps the tempo that it finds" {
+  var learner = Learner.with_two_records()
+  spoil_records()
+  screen = learner.press("\r")
+  expect screen.contains("320 beats a minute") and screen.contains("The records can't be read")
+  _ = learner.press(up + " ")
+  mend_records()
+  io.save("book.progress", records().replace("tempo 320", "tempo 280"))
+  _ = learner.press(escape)
+  expect records() == "{yes} = tempo 280, stumbled 1\n{stomach} = tempo 240, stumbled 1\n"
+}
+
 test "a practice that has found its record doesn't set the tempo for new phrases" {
   var learner = Learner.with_two_unreadable_records()
   _ = learner.press("\r" + up + " ")

@@ -2,7 +2,8 @@
 import io
 import system { FakeDisk }
 import ./helpers {
-  Learner, down, escape, left, noon_on, records, right, stomach, take_care, three_phrases, up, yes,
+  Learner, down, escape, left, noon_on, records, right, stomach, take_care, three_phrases,
+  two_phrases, up, yes,
 }
 
 with Fs, Disk, FileInfo, FileControl = FakeDisk.new(), Clock = helpers.stopped_clock()
@@ -59,6 +60,13 @@ test "a phrase starts at its record's tempo, and a new one at the last new one's
   _ = learner.press(down + escape)
   expect learner.press(down + "\r").contains("200 beats a minute")
   expect records() == "{stomach} = tempo 300, gap 4, due 2027-01-11\n"
+}
+
+test "a tempo that's between two steps stays between them, and can't pass 480" {
+  var learner = Learner.with_records(two_phrases, ["{yes} = tempo 470, gap 8, due 2027-01-12"])
+  expect learner.press("\r" + up).contains("470 beats a minute")
+  _ = learner.press(down + escape)
+  expect records() == "{yes} = tempo 450, gap 8, due 2027-01-12\n"
 }
 
 test "a practice that runs past midnight is judged by the day that it began on" {
@@ -158,6 +166,19 @@ test "for the same phrase, the later save wins" {
   _ = clean.press(escape)
   if not is_clean_later { _ = stumbling.press(escape) }
   expect records().contains(if is_clean_later { "200, gap 1" } else { "160, stumbled 1" })
+}
+
+test "a phrase that was new when its practice began is saved as new, over another's record" {
+  var first = Learner.new(two_phrases), second = Learner.start()
+  expect first.press("\r\r").contains("Paused")
+  _ = second.press("\r" + up)
+  second.play_to_end()
+  expect records() == "{yes} = tempo 220, gap 1, due 2027-01-09\n"
+  _ = second.press(escape)
+  _ = first.press("\r")
+  first.play_to_end()
+  _ = first.press(escape)
+  expect records() == "{yes} = tempo 200, gap 1, due 2027-01-09\n"
 }
 
 test "leaving a phrase doesn't clear a stumble that another prompter has saved meanwhile" {
