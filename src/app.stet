@@ -4,7 +4,7 @@ import unicode
 import zone { Zone }
 import ./book { Change, Entry }
 import ./correction { Correction, Spelling }
-import ./practice { Exit, Practice, Start }
+import ./practice { Exit, Practice }
 import ./progress { Progress }
 import ./record_file
 import ./review { Review }
@@ -108,16 +108,9 @@ fn App.start_practice(edit self, path: Path) {
   phrase = book.phrase_of(entry.text) catch _ { return }
   (kana, meaning) = book.parts(entry.text)
   @progress.reload(path)
-  start = Start {
-    kana,
-    record: @progress.record_of(kana),
-    date: local_date(@time_zone),
-    is_unread: @progress.is_unread(),
-    waiting: @progress.waiting_for(kana),
-  }
-
-  speed = start.record?.tempo else @new_phrase_tempo
-  @screen = :practicing(Practice.new(phrase, meaning, start, speed, @review?.place()))
+  saver = @progress.saver_for(kana, local_date(@time_zone))
+  speed = saver.before?.tempo else @new_phrase_tempo
+  @screen = :practicing(Practice.new(phrase, meaning, saver, speed, @review?.place()))
 }
 
 // Does nothing if no phrase is being practiced.
@@ -126,8 +119,7 @@ pub fn App.save_practice(edit self, path: Path) {
   claim never uses files except [files.read, record_file.save]
 
   if edit @screen is :practicing(current) {
-    found = @progress.save(path, current.start.kana, current.outcomes()) else return
-    current.note_save(found.record)
+    @progress.save_practice(path, edit current.saver, current.attempt())
   }
 }
 
@@ -137,7 +129,7 @@ pub fn App.end_practice(edit self, path: Path, exit: Exit) {
   // This comes first, since the save may find that the phrase isn't new.
   @save_practice(path)
   :practicing(ended) = @screen else return
-  if ended.start.record is none { @new_phrase_tempo = ended.drill.tempo }
+  if ended.saver.before is none { @new_phrase_tempo = ended.drill.tempo }
   if edit @review is some(current) { current.count(ended.drill.has_reached_end) }
   @screen = :listing
   if @review.take() is some(current) {

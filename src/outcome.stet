@@ -42,17 +42,20 @@ pub fn record_after(outcomes: [Outcome], found: Record?) -> Record? {
   current
 }
 
+// Whether one of these is a stumble, and no clean practice comes after it. They're applied to no
+// record, so that a stumble that's already in the file doesn't count.
+pub fn end_in_a_stumble(outcomes: [Outcome]) -> Bool {
+  record_after(outcomes, none)?.standing is some(:stumbled(_))
+}
+
 fn Outcome.applied_to(self, take current: Record?, keeps_tempo: Bool) -> Record? {
   match self {
     :judged(update) => update.applied_to(current)
     :corrected(correction, had) => correction.applied_to(Pair { from: had, to: current }).to
     :unjudged(date, attempt) => {
-      after = try judge(current, date, attempt).applied_to(current)
-      if keeps_tempo and current is some(had) {
-        Record { ..after, tempo: had.tempo }
-      } else {
-        after
-      }
+      var update = judge(current, date, attempt)
+      if keeps_tempo { update = update.keeping_tempo_of(current) }
+      update.applied_to(current)
     }
   }
 }

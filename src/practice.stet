@@ -1,35 +1,20 @@
 // The practice screen: the moving marker, and what the learner should do next.
-import time { Date }
 import extra/term_ui as ui
 import extra/tui { Color, Style }
 import ./drill { Drill }
-import ./outcome { Outcome }
 import ./phrase { Phrase }
-import ./record { Attempt, Record, Update }
+import ./record { Attempt }
+import ./saver { Saver }
 import ./staff { Cue }
 import ./tempo { Tempo }
-
-// What a practice is judged against, however long it goes on and however often it's saved.
-pub data Start {
-  kana: Text,
-  record: Record?,
-  date: Date,
-  // If the records couldn't be read, `record` is only a guess until the practice is first saved.
-  is_unread: Bool,
-  // The phrase's earlier stumbles that haven't been saved yet. `record` takes them in.
-  waiting: List<Outcome>,
-}
 
 pub type Practice {
   phrase: Phrase,
   meaning: Text,
   // Such as `2 of 8`. It's none outside a review.
   place_in_review: Text?,
-  pub readonly start: Start,
+  pub saver: Saver,
   pub readonly drill: Drill,
-  has_been_saved: Bool = false,
-  // The practice didn't start at its record's tempo, since that was only found by its first save.
-  keeps_tempo: Bool = false,
   is_paused: Bool = false,
   // How many times a key has started a count-in. The beat's timer starts afresh with each.
   restarts: Int = 0,
@@ -38,72 +23,31 @@ pub type Practice {
 pub fn Practice.new(
   take phrase: Phrase,
   meaning: Str,
-  take start: Start,
+  take saver: Saver,
   speed: Tempo,
   take place_in_review: Text?,
 ) -> Practice {
   // Only a review skips the building, and only of a phrase that's neither new nor stumbled.
   claim result.drill.newest
     == if place_in_review is none
-        or start.record is none
-        or start.record?.standing is some(:stumbled(_)) {
+        or saver.before is none
+        or saver.before?.standing is some(:stumbled(_)) {
           result.drill.chunks.size - 1
         } else {
           0
         }
 
-  is_known = place_in_review is not none and start.record?.standing is some(:scheduled(_, _))
+  is_known = place_in_review is not none and saver.before?.standing is some(:scheduled(_, _))
   drill = if is_known { Drill.at_last_stage(phrase, speed) } else { Drill.new(phrase, speed) }
-  Practice { drill, phrase, meaning, place_in_review, start }
+  Practice { drill, phrase, meaning, place_in_review, saver }
 }
 
-fn Practice.attempt(self) -> Attempt {
+pub fn Practice.attempt(self) -> Attempt {
   Attempt {
     tempo: @drill.tempo,
     stumbles: @drill.stumbles,
     has_reached_end: @drill.has_reached_end,
   }
-}
-
-fn Practice.judge(self) -> Update { record.judge(@start.record, @start.date, @attempt()) }
-
-// What to save for the practice so far.
-pub fn Practice.outcomes(self) -> List<Outcome> {
-  // A guess at the record is never saved.
-  claim if @start.is_unread and not @has_been_saved {
-    result == @start.waiting + [:unjudged(@start.date, @attempt())]
-  }
-
-  if @has_been_saved { return [:judged(@later_update())] }
-  own: Outcome = if @start.is_unread {
-    :unjudged(@start.date, @attempt())
-  } else {
-    :judged(@judge())
-  }
-
-  @start.waiting + [own]
-}
-
-fn Practice.later_update(self) -> Update {
-  kept = if @keeps_tempo { @start.record?.tempo } else { none }
-  match @judge() {
-    :record(after) if after.standing is :stumbled(_) =>
-      :record(Record { ..after, tempo: kept else after.tempo })
-    _ if @keeps_tempo => :nothing
-    // Saved twice, a clean practice would clear a stumble that another prompter saved in between.
-    :record(after) => :only_tempo(after.tempo)
-    update => update
-  }
-}
-
-// `found` is the record that the file held before that save.
-pub fn Practice.note_save(edit self, found: Record?) {
-  if @start.is_unread and not @has_been_saved {
-    @start.record = outcome.record_after(@start.waiting, found)
-    @keeps_tempo = found is not none
-  }
-
-  @has_been_saved = true
 }
 
 pub type Exit = to_list | to_next_phrase
@@ -123,7 +67,7 @@ pub fn Practice.show(edit self) -> Event? {
     pass: @drill.pass(),
     marker: if @is_finished() { none } else { @drill.marker },
     color: @color(),
-    stumbles: record.stumbles_of(@judge().applied_to(@start.record)),
+    stumbles: @saver.marks(@attempt()),
   }
 
   ui.canvas((edit frame) => staff.draw(edit frame, @phrase.beats, @drill.chunks, cue))

@@ -1,9 +1,11 @@
 // The records as this run knows them, and what has gone wrong with their file.
 import io
+import time { Date }
 import ./correction { Correction, Pair }
 import ./outcome { Outcome }
-import ./record { Record }
-import ./record_file { Records, Saved }
+import ./record { Attempt, Record }
+import ./record_file { Records }
+import ./saver { Saver }
 
 pub type Progress {
   // It's frozen because the state of the interface is copied at every key and beat.
@@ -20,11 +22,13 @@ pub fn Progress.record_of(self, kana: Str) -> Record? {
   outcome.record_after(@waiting_for(kana), @saved.get(kana))
 }
 
-pub fn Progress.waiting_for(self, kana: Str) -> List<Outcome> {
-  @unsaved_stumbles.get(kana) else []
-}
+fn Progress.waiting_for(self, kana: Str) -> List<Outcome> { @unsaved_stumbles.get(kana) else [] }
 
-pub fn Progress.is_unread(self) -> Bool { @read_failure is not none }
+// For a practice that begins on `date`.
+pub fn Progress.saver_for(self, kana: Str, date: Date) -> Saver {
+  is_a_guess = @read_failure is not none
+  Saver.new(kana, date, @record_of(kana), is_a_guess, @waiting_for(kana))
+}
 
 pub fn Progress.failures(self) -> List<Text> {
   [@read_failure, @save_failure].filter_map(failure => failure)
@@ -40,26 +44,28 @@ pub fn Progress.reload(edit self, book_path: Path) {
   (@saved, @read_failure) = (Frozen.of(records), none)
 }
 
-// What the file held for a phrase just before it was saved.
-pub data Found { record: Record? }
+pub fn Progress.save_practice(edit self, book_path: Path, edit saver: Saver, attempt: Attempt) {
+  outcomes = saver.outcomes(attempt)
+  if outcomes.all(each => each.is_idle()) { return }
 
-// `outcomes` take the place of those that are waiting. Returns none if nothing was saved.
-pub fn Progress.save(edit self, book_path: Path, kana: Str, outcomes: [Outcome]) -> Found? {
-  if outcomes.all(each => each.is_idle()) { return none }
-  _ = @unsaved_stumbles.swap_remove(kana)
-  found = @write(() => record_file.save(book_path, kana, outcomes))
-  if found is not none {
+  // The outcomes take in those that were waiting for this phrase.
+  _ = @unsaved_stumbles.swap_remove(saver.kana)
+  is_saved = @write(() => {
+    saved = record_file.save(book_path, saver.kana, outcomes)
+    saver.note_save(saved.found)
+    take saved.records
+  })
+
+  if is_saved {
     @retry_stumbles(book_path)
-  } else if outcome.record_after(outcomes, none)?.standing is some(:stumbled(_)) {
-    @unsaved_stumbles[kana] = outcomes
+  } else if outcome.end_in_a_stumble(outcomes) {
+    @unsaved_stumbles[saver.kana] = outcomes
   }
-
-  found
 }
 
 pub fn Progress.retry_stumbles(edit self, book_path: Path) {
   for kana, outcomes in copy @unsaved_stumbles {
-    if @write(() => record_file.save(book_path, kana, outcomes)) is none { return }
+    if not @write(() => record_file.save(book_path, kana, outcomes).records) { return }
     _ = @unsaved_stumbles.swap_remove(kana)
   }
 }
@@ -72,7 +78,7 @@ pub fn Progress.correct(edit self, book_path: Path, correction: Correction) {
   // A stumble that's waiting goes into the file first, so that it moves too.
   @retry_stumbles(book_path)
   if @unsaved_stumbles.is_empty()
-      and @write(() => record_file.correct(book_path, correction)) is not none {
+      and @write(() => record_file.correct(book_path, correction).records) {
     return
   }
 
@@ -85,20 +91,24 @@ fn Progress.keep_corrected_stumble(edit self, correction: Correction) {
   before = Pair { from: @record_of(from), to: @record_of(to) }
   after = correction.applied_to(before)
 
-  // Another line's record may not have been read, and the stumble would then have to stay here.
-  if after.from is none and not correction.is_to_shared { _ = @unsaved_stumbles.swap_remove(from) }
+  // When a record moves, a stumble that was waiting under the old kana part goes with it. But if
+  // another line has the new kana part, the file may hold a record for it that couldn't be read.
+  // The move would then be refused, so the stumble has to go on waiting under the old part too.
+  is_sure_to_move = after.from is none and not correction.is_to_shared
+  if is_sure_to_move { _ = @unsaved_stumbles.swap_remove(from) }
+
   if after.to != before.to and before.from is some(had) and had.standing is :stumbled(_) {
     @unsaved_stumbles.get_or_insert(to, []).push(:corrected(correction, had))
   }
 }
 
-// Returns none if the save failed.
-fn Progress.write(edit self, save_file: fn() -> Saved fails io.Error) -> Found? {
-  Saved { records, found } = save_file() catch e {
+// Returns false if the save failed.
+fn Progress.write(edit self, save_file: fn() -> Records fails io.Error) -> Bool {
+  records = save_file() catch e {
     @save_failure = "The records can't be saved: {e}"
-    return none
+    return false
   }
 
   (@saved, @read_failure, @save_failure) = (Frozen.of(records), none, none)
-  Found { record: found }
+  true
 }

@@ -114,6 +114,15 @@ pub fn Update.applied_to(self, current: Record?) -> Record? {
   }
 }
 
+// The same update, except that it leaves the tempo as `kept` has it. A new phrase has none to keep.
+pub fn Update.keeping_tempo_of(take self, kept: Record?) -> Update {
+  had = kept else return self
+  match self {
+    :record(record) => :record(Record { ..record, tempo: had.tempo })
+    :only_tempo(_) | :nothing => :nothing
+  }
+}
+
 // Whatever the practice began with, only a clean one lets a stumbled phrase stop being due.
 pub proof fn a_stumble_stays_due(before: Record?, current: Record?, today: Date, attempt: Attempt) {
   require not attempt.stumbles.is_empty()
