@@ -19,52 +19,57 @@ pub type Step =
 
 pub type Marker = counting(beats_left: Size) | on_beat(Size)
 
-// What a stumble is for: its chunk, the stage that it breaks, and any rejoining that it cuts short.
-data Spot { chunk: Size, newest: Size, unjoined: (Size, Size)? = none }
+// Some chunks in a row, including both `first` and `last`.
+pub data Stretch { first: Size, last: Size }
+
+// Where the learner is in the phrase.
+pub data Place {
+  // The chunk under the marker. In the count-in of a loop or a rejoining pass, it's the one that's
+  // looping or was just said. In a building pass's count-in, and after the last pass, it's stale,
+  // and may not even be in the pass, so nothing goes by it then.
+  spoken: Size,
+  // The earliest chunk that has been added so far.
+  newest: Size,
+  // A rejoining pass that another stumble cut short. The next rejoining pass takes it in.
+  unjoined: Stretch? = none,
+}
 
 pub type Drill {
   pub readonly chunks: List<Span>,
-  // The earliest chunk that has been added so far.
-  pub readonly newest: Size,
+  pub readonly place: Place,
   pub readonly step: Step = :building(0),
   pub readonly marker: Marker = :counting(count_in),
   pub readonly tempo: Tempo,
-  // The chunk under the marker. It stays through the count-in of a loop or a rejoining pass.
-  pub readonly spoken: Size,
-  // Where the marker was last on a beat, since a stumble is often marked a moment later. It's none
-  // until something has been said.
-  last_said: Spot? = none,
-  // The first and last chunks of a rejoining pass that another stumble cut short. The next
-  // rejoining pass takes them in.
-  pub readonly unjoined: (Size, Size)? = none,
+  // Where a stumble on the last beat would have led, since one is often marked a moment later. It's
+  // none until something has been said.
+  last_said: Place? = none,
   // The chunk of each stumble, in the order that they were marked.
   pub readonly stumbles: List<Size> = [],
   // This stays true if a key starts the practice again after its end.
   pub readonly has_reached_end: Bool = false,
 }
-  claim chunks.are_in_a_row(@chunks) and @newest < @chunks.size and @spoken < @chunks.size
-  claim if is_recovering(@step) { @newest <= @spoken }
-  claim if @step is :looping(chunk, _) { chunk == @spoken }
-  claim if @step is :rejoining(chunk) { @newest <= chunk < @chunks.size }
-  claim if @unjoined is some((first, last)) {
-    is_recovering(@step) and @newest <= first <= last < @chunks.size
+  claim chunks.are_in_a_row(@chunks)
+    and @place.newest < @chunks.size
+    and @place.spoken < @chunks.size
+  claim if is_recovering(@step) { @place.newest <= @place.spoken }
+  claim if @step is :looping(chunk, _) { chunk == @place.spoken }
+  claim if @step is :rejoining(chunk) { @place.newest <= chunk < @chunks.size }
+  claim if @place.unjoined is some(owed) {
+    is_recovering(@step) and @place.newest <= owed.first <= owed.last < @chunks.size
   }
 
   // The marker stays inside the pass.
   claim if @marker is :on_beat(beat) {
-    (first, last) = chunks_in_pass(@step, @newest, @chunks.size, @unjoined)
-    first <= @spoken <= last and @chunks[@spoken].has(beat)
+    Stretch { first, last } = @chunks_in_pass()
+    first <= @place.spoken <= last and @chunks[@place.spoken].has(beat)
   }
 
   // The last beat is remembered as it was, whatever happens before the next one.
-  claim if @marker is :on_beat(_) {
-    @last_said == spot_at(@spoken, @step, @newest, @chunks.size, @unjoined)
-  }
-
+  claim if @marker is :on_beat(_) { @last_said == @place_of_stumble_on(@place.spoken) }
   claim every method { @marker is :on_beat(_) or @last_said == old @last_said }
-  claim if @last_said is some(spot) {
-    spot.newest <= spot.chunk < @chunks.size
-      and if spot.unjoined is some((first, last)) { spot.newest <= first <= last < @chunks.size }
+  claim if @last_said is some(said) {
+    said.newest <= said.spoken < @chunks.size
+      and if said.unjoined is some(owed) { said.newest <= owed.first <= owed.last < @chunks.size }
   }
 
   // No key changes where the phrase is divided.
@@ -76,9 +81,12 @@ pub type Drill {
 
   // Chunks come and go one at a time, unless a stumble undoes that, and never between a stumble and
   // the end of its rejoining.
-  claim every method except [mark_stumble] { old @newest - 1 <= @newest <= old @newest + 1 }
+  claim every method except [mark_stumble] {
+    old @place.newest - 1 <= @place.newest <= old @place.newest + 1
+  }
+
   claim every method {
-    if is_recovering(old @step) { @newest == old @newest }
+    if is_recovering(old @step) { @place.newest == old @place.newest }
   }
 
   // No key gets past a loop or a rejoining pass. Only playing them does.
@@ -116,54 +124,59 @@ spec fn is_recovering(step: Step) -> Bool { step is :looping(_, _) | :rejoining(
 
 // Whether this chunk, or a neighbor of it, has been looped and hasn't yet been joined up again.
 spec fn Drill.owes_rejoining(self, chunk: Int) -> Bool {
-  (@step is :rejoining(looped) and looped - 1 <= chunk <= looped + 1 and chunk >= @newest)
-    or (@unjoined is some((first, last)) and first <= chunk <= last)
+  (@step is :rejoining(looped) and looped - 1 <= chunk <= looped + 1 and chunk >= @place.newest)
+    or (@place.unjoined is some(owed) and owed.first <= chunk <= owed.last)
 }
 
 // Whether the marker is on the last beat of a rejoining pass that has this chunk in it.
 spec fn Drill.ends_rejoining_of(self, chunk: Int) -> Bool {
-  (first, last) = chunks_in_pass(@step, @newest, @chunks.size, @unjoined)
+  Stretch { first, last } = @chunks_in_pass()
   @step is :rejoining(_)
     and first <= chunk <= last
     and @marker is :on_beat(beat)
     and @chunks.get(last)?.end == beat + 1
 }
 
-// Returns the first and last chunks of a pass.
-fn chunks_in_pass(step: Step, newest: Size, count: Size, unjoined: (Size, Size)?) -> (Int, Int) {
-  match step {
-    :building(_) | :finished => (newest, count - 1)
-    :looping(chunk, _) => (chunk, chunk)
+fn Drill.chunks_in_pass(self) -> Stretch {
+  last_chunk = @chunks.size - 1
+  match @step {
+    :building(_) | :finished => Stretch { first: @place.newest, last: last_chunk }
+    :looping(chunk, _) => Stretch { first: chunk, last: chunk }
     :rejoining(chunk) => {
-      (first, last) = unjoined else (chunk, chunk)
-      (min(first, max(chunk - 1, newest)), max(last, min(chunk + 1, count - 1)))
+      owed = @place.unjoined else Stretch { first: chunk, last: chunk }
+      Stretch {
+        first: min(owed.first, max(chunk - 1, @place.newest)),
+        last: max(owed.last, min(chunk + 1, last_chunk)),
+      }
     }
   }
 }
 
-fn spot_at(chunk: Size, step: Step, newest: Size, count: Size, unjoined: (Size, Size)?) -> Spot {
-  if step is not :rejoining(_) { return Spot { chunk, newest, unjoined } }
-  (first, last) = chunks_in_pass(step, newest, count, unjoined)
-  Spot { chunk, newest, unjoined: (first, last) }
+// Where a stumble on this chunk of the pass leads. It cuts a rejoining pass short.
+fn Drill.place_of_stumble_on(self, chunk: Size) -> Place {
+  unjoined = if @step is :rejoining(_) { @chunks_in_pass() } else { @place.unjoined }
+  Place { spoken: chunk, newest: @place.newest, unjoined }
 }
 
 pub fn Drill.new(phrase: Phrase, tempo: Tempo) -> Drill {
   // Practice begins with the last chunk alone.
-  claim result.chunks == chunks.split(phrase.beats) and result.newest == result.chunks.size - 1
+  claim result.chunks == chunks.split(phrase.beats)
+    and result.place.newest == result.chunks.size - 1
   claim result.step == :building(0) and result.marker == :counting(3) and result.tempo == tempo
   claim result.stumbles.is_empty() and not result.has_reached_end and result.last_said is none
 
   spans = chunks.split(phrase.beats)
-  Drill { chunks: spans, newest: spans.size - 1, tempo, spoken: spans.size - 1 }
+  last = spans.size - 1
+  Drill { chunks: spans, place: Place { spoken: last, newest: last }, tempo }
 }
 
 // Begins with the whole phrase, for a review of one that's already known.
 pub fn Drill.at_last_stage(phrase: Phrase, tempo: Tempo) -> Drill {
-  claim result.chunks == chunks.split(phrase.beats) and result.newest == 0
+  claim result.chunks == chunks.split(phrase.beats) and result.place.newest == 0
   claim result.step == :building(0) and result.marker == :counting(3) and result.tempo == tempo
   claim result.stumbles.is_empty() and not result.has_reached_end and result.last_said is none
 
-  Drill { chunks: chunks.split(phrase.beats), newest: 0, tempo, spoken: 0 }
+  Drill { chunks: chunks.split(phrase.beats), place: Place { spoken: 0, newest: 0 }, tempo }
 }
 
 // The beats that this pass goes through.
@@ -172,19 +185,19 @@ pub fn Drill.pass(self) -> Span {
   claim any chunk in @chunks { result.start == chunk.start }
 
   claim if @step is :building(_) {
-    result.start == @chunks[@newest].start and result.end == @chunks[@chunks.size - 1].end
+    result.start == @chunks[@place.newest].start and result.end == @chunks[@chunks.size - 1].end
   }
 
   claim if @step is :looping(chunk, _) { result == @chunks[chunk] }
   claim if @step is :rejoining(chunk) {
-    earlier = if chunk > @newest { chunk - 1 } else { chunk }
+    earlier = if chunk > @place.newest { chunk - 1 } else { chunk }
     later = if chunk + 1 < @chunks.size { chunk + 1 } else { chunk }
-    (first_owed, last_owed) = @unjoined else (chunk, chunk)
-    result.start == @chunks[min(earlier, first_owed)].start
-      and result.end == @chunks[max(later, last_owed)].end
+    owed = @place.unjoined else Stretch { first: chunk, last: chunk }
+    result.start == @chunks[min(earlier, owed.first)].start
+      and result.end == @chunks[max(later, owed.last)].end
   }
 
-  (first, last) = chunks_in_pass(@step, @newest, @chunks.size, @unjoined)
+  Stretch { first, last } = @chunks_in_pass()
   Span { start: @chunks[first].start, end: @chunks[last].end }
 }
 
@@ -229,8 +242,9 @@ pub fn Drill.tick(edit self) {
 
   // The phrase grows by one chunk after two passes, and is finished only when it's whole.
   spec ends_stage = ends_pass and before.step is :building(done) and done >= 1
-  claim @newest == if ends_stage and before.newest > 0 { before.newest - 1 } else { before.newest }
-  claim (@step is :finished) == (before.step is :finished or (ends_stage and before.newest == 0))
+  spec newest = before.place.newest
+  claim @place.newest == if ends_stage and newest > 0 { newest - 1 } else { newest }
+  claim (@step is :finished) == (before.step is :finished or (ends_stage and newest == 0))
   claim if ends_pass and before.step is :building(done) and @step is not :finished {
     @step == :building(if done == 0 { 1 } else { 0 })
   }
@@ -248,25 +262,24 @@ pub fn Drill.tick(edit self) {
   claim if not ends_pass { @step == before.step }
 
   // In a loop or a rejoining pass, a stumble during a count-in is for the chunk that was just said.
-  claim if @marker is :counting(_) { @spoken == before.spoken }
+  claim if @marker is :counting(_) { @place.spoken == before.place.spoken }
 
-  (first, last) = chunks_in_pass(@step, @newest, @chunks.size, @unjoined)
+  Stretch { first, last } = @chunks_in_pass()
   match @marker {
     :counting(_) if @step is :finished => {}
     :counting(left) if left > 1 => @marker = :counting(left - 1)
     :counting(_) => @enter_chunk(first)
-    :on_beat(beat) if beat + 1 < @chunks[@spoken].end => @marker = :on_beat(beat + 1)
-    :on_beat(_) if @spoken < last => @enter_chunk(@spoken + 1)
+    :on_beat(beat) if beat + 1 < @chunks[@place.spoken].end => @marker = :on_beat(beat + 1)
+    :on_beat(_) if @place.spoken < last => @enter_chunk(@place.spoken + 1)
     :on_beat(_) => @end_pass()
   }
 }
 
 fn Drill.enter_chunk(edit self, chunk: Size) {
-  require chunk >= chunks_in_pass(@step, @newest, @chunks.size, @unjoined).0
-  require chunk <= chunks_in_pass(@step, @newest, @chunks.size, @unjoined).1
+  require @chunks_in_pass().first <= chunk <= @chunks_in_pass().last
 
-  @spoken = chunk
-  @last_said = spot_at(chunk, @step, @newest, @chunks.size, @unjoined)
+  @last_said = @place_of_stumble_on(chunk)
+  @place.spoken = chunk
   @marker = :on_beat(@chunks[chunk].start)
 }
 
@@ -274,13 +287,13 @@ fn Drill.end_pass(edit self) {
   @restart_pass()
   match @step {
     :building(done) if done + 1 < passes_to_build => @step = :building(done + 1)
-    :building(_) if @newest > 0 => @build_from(@newest - 1)
+    :building(_) if @place.newest > 0 => @build_from(@place.newest - 1)
     :building(_) | :finished => (@step, @has_reached_end) = (:finished, true)
     :looping(chunk, done) if done + 1 < passes_to_loop => @step = :looping(chunk, done + 1)
     :looping(chunk, _) => @step = :rejoining(chunk)
     :rejoining(_) => {
       @step = :building(0)
-      @unjoined = none
+      @place.unjoined = none
     }
   }
 }
@@ -289,57 +302,60 @@ pub fn Drill.restart_pass(edit self) { @marker = :counting(count_in) }
 
 pub fn Drill.mark_stumble(edit self) {
   spec before = old self
+  claim @step == :looping(@place.spoken, 0) and @marker is :counting(_) and @pace() is :slow
+  claim @stumbles == before.stumbles + [@place.spoken]
+
+  // A stumble is late if it's marked between two building passes, or before or after them all.
   spec is_late = before.marker is :counting(_) and not is_recovering(before.step)
-  claim @step == :looping(@spoken, 0) and @marker is :counting(_) and @pace() is :slow
-  claim @stumbles == before.stumbles + [@spoken]
-
-  // The chunk under the marker loops, and what has been built so far is kept.
-  claim if not is_late { @spoken == before.spoken and @newest == before.newest }
-  claim if before.marker is :on_beat(beat) { @pass().has(beat) }
-
-  // Only a rejoining pass has to be made up later.
-  claim if not is_late and before.step is not :rejoining(_) { @unjoined == before.unjoined }
-  claim if before.step is :rejoining(_) {
-    @unjoined is some(owed)
-      and before.pass() == Span { start: @chunks[owed.0].start, end: @chunks[owed.1].end }
+  claim if not is_late {
+    // The chunk under the marker loops, and what has been built so far is kept. Only a rejoining
+    // pass has to be made up later.
+    @place.spoken == before.place.spoken
+      and @place.newest == before.place.newest
+      and if before.step is :rejoining(_) {
+        @place.unjoined is some(owed)
+          and before.pass()
+            == Span { start: @chunks[owed.first].start, end: @chunks[owed.last].end }
+      } else {
+        @place.unjoined == before.place.unjoined
+      }
+  } else if before.last_said is some(said) {
+    // The count-in changes nothing: the stumble is where it would have been on the last beat.
+    @place == said
+  } else {
+    // Before anything has been said, it's for the chunk that the count-in is on.
+    @pass().start == before.pass().start
+      and @place.newest == before.place.newest
+      and @place.unjoined is none
   }
 
-  // A count-in changes nothing: the stumble is where it would have been on the last beat.
-  claim if not is_recovering(before.step) or before.marker is :on_beat(_) {
-    if before.last_said is some(spot) {
-      (@spoken, @newest, @unjoined) == (spot.chunk, spot.newest, spot.unjoined)
-    }
-  }
+  // A stumble on a beat loops that beat. It leads to `last_said`, so a late one does the same.
+  claim if before.marker is :on_beat(beat) { @pass().has(beat) and @place == before.last_said }
 
-  // Before anything has been said, it's for the chunk that the count-in is on.
-  claim if is_late and before.last_said is none {
-    @pass().start == before.pass().start and @newest == before.newest and @unjoined is none
-  }
-
-  spot = match @step {
-    :building(_) | :finished => @last_said else Spot { chunk: @newest, newest: @newest }
-    :looping(_, _) | :rejoining(_) => spot_at(@spoken, @step, @newest, @chunks.size, @unjoined)
+  place = match @step {
+    :building(_) | :finished => @last_said else @place_of_stumble_on(@place.newest)
+    :looping(_, _) | :rejoining(_) => @place_of_stumble_on(@place.spoken)
   }
 
   @restart_pass()
-  @step = :looping(spot.chunk, 0)
-  (@spoken, @newest, @unjoined) = (spot.chunk, spot.newest, spot.unjoined)
-  @stumbles.push(spot.chunk)
+  (@step, @place) = (:looping(place.spoken, 0), place)
+  @stumbles.push(place.spoken)
 }
 
 // Adds a chunk. During a loop it moves the loop instead, for a stumble that was marked too late.
 pub fn Drill.step_earlier(edit self) {
   spec before = old self
   claim match before.step {
-    :building(_) | :finished if before.newest > 0 =>
-      @newest == before.newest - 1 and @step == :building(0)
-    :looping(chunk, _) if chunk > before.newest => @step is :looping(now, 0) and now == chunk - 1
+    :building(_) | :finished if before.place.newest > 0 =>
+      @place.newest == before.place.newest - 1 and @step == :building(0)
+    :looping(chunk, _) if chunk > before.place.newest =>
+      @step is :looping(now, 0) and now == chunk - 1
     else => self == before
   }
 
   match @step {
-    :building(_) | :finished => if @newest > 0 { @build_from(@newest - 1) }
-    :looping(chunk, _) => if chunk > @newest { @move_loop(chunk - 1) }
+    :building(_) | :finished => if @place.newest > 0 { @build_from(@place.newest - 1) }
+    :looping(chunk, _) => if chunk > @place.newest { @move_loop(chunk - 1) }
     :rejoining(_) => {}
   }
 }
@@ -348,14 +364,16 @@ pub fn Drill.step_earlier(edit self) {
 pub fn Drill.step_later(edit self) {
   spec before = old self
   claim match before.step {
-    :building(_) | :finished if before.newest + 1 < @chunks.size =>
-      @newest == before.newest + 1 and @step == :building(0)
+    :building(_) | :finished if before.place.newest + 1 < @chunks.size =>
+      @place.newest == before.place.newest + 1 and @step == :building(0)
     :looping(chunk, _) if chunk + 1 < @chunks.size => @step is :looping(now, 0) and now == chunk + 1
     else => self == before
   }
 
   match @step {
-    :building(_) | :finished => if @newest + 1 < @chunks.size { @build_from(@newest + 1) }
+    :building(_) | :finished => if @place.newest + 1 < @chunks.size {
+      @build_from(@place.newest + 1)
+    }
     :looping(chunk, _) => if chunk + 1 < @chunks.size { @move_loop(chunk + 1) }
     :rejoining(_) => {}
   }
@@ -363,21 +381,21 @@ pub fn Drill.step_later(edit self) {
 
 // The latest stumble moves with its loop.
 fn Drill.move_loop(edit self, chunk: Size) {
-  require @newest <= chunk < @chunks.size and @step is :looping(_, _)
+  require @place.newest <= chunk < @chunks.size and @step is :looping(_, _)
 
   @restart_pass()
   @step = :looping(chunk, 0)
-  @spoken = chunk
+  @place.spoken = chunk
   @stumbles[@stumbles.size - 1] = chunk
 }
 
 fn Drill.build_from(edit self, chunk: Size) {
-  require chunk < @chunks.size and @newest - 1 <= chunk <= @newest + 1
+  require chunk < @chunks.size and @place.newest - 1 <= chunk <= @place.newest + 1
   require @step is :building(_) | :finished
 
   @restart_pass()
   @step = :building(0)
-  @newest = chunk
+  @place.newest = chunk
 }
 
 // Changes the tempo by `change`, unless that would take it out of range.

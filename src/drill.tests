@@ -86,7 +86,7 @@ test "a new tempo starts the pass again, and one that's out of range changes not
 // All three chunks have been added, and the marker is on `beat`.
 fn whole_phrase_at(beat: Size) -> Drill {
   var drill = drill_of(three_chunks)
-  while drill.newest > 0 { drill.tick() }
+  while drill.place.newest > 0 { drill.tick() }
   drill.tick_until(beat)
   drill
 }
@@ -250,7 +250,7 @@ type Listener {
 
 // The drill is of `five_chunks`.
 fn Listener.hear_a_beat(edit self, edit drill: Drill) {
-  (length, newest) = (drill.beat_ms(), drill.newest)
+  (length, newest) = (drill.beat_ms(), drill.place.newest)
   if drill.marker is :on_beat(beat) { @heard.push(beat) } else { @heard.clear() }
   drill.tick()
   if @heard.is_empty() or drill.marker is :on_beat(_) { return }
@@ -284,7 +284,7 @@ test "whatever is pressed, a looped chunk is heard with its neighbors before the
   for (press, beats) in presses {
     before = drill
     drill.press(press)
-    if drill.newest != before.newest { expect listener.waiting.is_empty() }
+    if drill.place.newest != before.place.newest { expect listener.waiting.is_empty() }
     if press is not :enter and drill != before { listener.slow_passes = 0 }
     for _ in 0..beats % 48 { listener.hear_a_beat(edit drill) }
   }
@@ -302,10 +302,9 @@ fn Drill.expect_space_as_on(self, on_last_beat: Drill?) {
   if on_last_beat is some(earlier) {
     var in_time = copy earlier
     in_time.mark_stumble()
-    expect (late.step, late.newest, late.unjoined, late.stumbles)
-      == (in_time.step, in_time.newest, in_time.unjoined, in_time.stumbles)
+    expect (late.step, late.place, late.stumbles) == (in_time.step, in_time.place, in_time.stumbles)
   } else {
-    expect late.pass().start == @pass().start and late.newest == @newest
+    expect late.pass().start == @pass().start and late.place.newest == @place.newest
   }
 }
 

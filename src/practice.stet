@@ -28,7 +28,7 @@ pub fn Practice.new(
   take place_in_review: Text?,
 ) -> Practice {
   // Only a review skips the building, and only of a phrase that's neither new nor stumbled.
-  claim result.drill.newest
+  claim result.drill.place.newest
     == if place_in_review is none
         or saver.before is none
         or saver.before?.standing is some(:stumbled(_)) {
@@ -100,7 +100,7 @@ fn Practice.keep_time(edit self) -> Bool {
 
 // Practice needs no letter keys, so it works while a Japanese input method is switched on.
 fn Practice.handle_keys(edit self) -> Exit? {
-  before = (@drill.marker, @drill.step, @drill.newest)
+  before = (@drill.marker, @drill.step, @drill.place.newest)
   if ui.is_pressed(:char(' '), help: "stumble") or ui.is_pressed(:char('\u{3000}')) {
     @drill.mark_stumble()
     @is_paused = false
@@ -121,7 +121,7 @@ fn Practice.handle_keys(edit self) -> Exit? {
 
   if ui.is_pressed(:up, help: "faster") { @drill.change_tempo(tempo.tempo_step) }
   if ui.is_pressed(:down, help: "slower") { @drill.change_tempo(-tempo.tempo_step) }
-  if (@drill.marker, @drill.step, @drill.newest) != before { @restarts += 1 }
+  if (@drill.marker, @drill.step, @drill.place.newest) != before { @restarts += 1 }
 
   if ui.is_pressed(:escape, help: "back") { :to_list } else { none }
 }
@@ -142,7 +142,7 @@ fn Practice.color(self) -> Color {
 
 fn Practice.instruction(self) -> Text {
   total = @drill.chunks.size
-  built = total - @drill.newest
+  built = total - @drill.place.newest
   speed = "at {@drill.pace().percent}% speed"
   goal: Text = match @drill.step {
     :building(done) if built == total => "Say the whole phrase{round(done, drill.passes_to_build)}"
