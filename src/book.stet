@@ -2,6 +2,7 @@
 // `ねつ2+は = a fever`. Blank lines, and those that begin with #, are left alone.
 import io
 import unicode
+import ./line_file
 import ./phrase { Phrase }
 
 // A line is kept as it was written, even if it can't be read, so that it can be corrected.
@@ -33,22 +34,12 @@ fn entries_of(lines: [Text]) -> List<Entry> {
   entries
 }
 
-// A line may end in LF, CR LF or CR. Any line may have a byte-order mark, if files were joined.
-pub fn lines_of(contents: Str) -> List<Text> {
-  with_lf = contents.replace("\r\n", "\n").replace("\r", "\n")
-  with_lf.lines().map(line => copy unicode.split_prefix_where(line, char => char == '\u{feff}').1)
-}
-
-// A file that doesn't exist yet is an empty book.
-pub fn load(path: Path) -> List<Entry> {
-  contents = io.read_text(path) catch io.Error { reason: :missing, .. } { "" }
-  entries_of(lines_of(contents))
-}
+pub fn load(path: Path) -> List<Entry> { entries_of(line_file.read_or_empty(path)) }
 
 // Returns none if the book is missing, or is something like a pipe, which can only be read once.
 pub fn load_again(path: Path) -> List<Entry>? {
   if io.stat(path)?.kind is not some(:file) { return none }
-  entries_of(lines_of(io.read_text(path)))
+  entries_of(line_file.read(path))
 }
 
 pub type Change = add(Text) | replace(Entry, Text) | remove(Entry)
@@ -100,28 +91,18 @@ fn apply(edit lines: List<Text>, change: Change) -> Size {
   }
 }
 
-// The book as it was saved, and the entry that's nearest to the change.
-pub data Saved { entries: List<Entry>, nearest: Size }
+// The book's entries after a change, and the one that's nearest to that change.
+pub data Listing { entries: List<Entry>, nearest: Size }
 
-// The screen is frozen while a save waits for another prompter's.
-pub const longest_wait = 2s
-
-// Makes the change to what the file holds now, so that other programs' changes are kept.
-pub fn save(path: Path, change: Change) -> Saved {
+pub fn save(path: Path, change: Change) -> Listing {
   // One update replaces the file whole, or leaves it as it was.
   claim never uses files except [io.update]
   claim io.update.calls.size <= 1
   claim if succeeds { io.update returned _ }
   claim before io.update(written, _, _, _) { written == path }
 
-  var lines = List<Text>(), changed: Size = 0
-  io.update(path, wait: longest_wait, contents => {
-    lines = lines_of((contents else []).utf8() else fail io.error(path, :not_utf8))
-    changed = apply(edit lines, change)
-    lines.map(line => "{line}\n").join("").into_bytes()
-  })
-
-  entries = entries_of(lines)
+  (saved, changed) = line_file.rewrite(path, (edit lines) => apply(edit lines, change))
+  entries = entries_of(saved)
   nearest = entries.find_where(entry => entry.line_index >= changed) else max(entries.size - 1, 0)
-  Saved { entries, nearest }
+  Listing { entries, nearest }
 }

@@ -77,8 +77,7 @@ pub fn Progress.correct(edit self, book_path: Path, correction: Correction) {
 
   // A stumble that's waiting goes into the file first, so that it moves too.
   @retry_stumbles(book_path)
-  if @unsaved_stumbles.is_empty()
-      and @write(() => record_file.correct(book_path, correction).records) {
+  if @unsaved_stumbles.is_empty() and @write(() => record_file.correct(book_path, correction)) {
     return
   }
 

@@ -4,6 +4,7 @@ import io
 import time { Date }
 import ./book
 import ./correction { Correction, Pair }
+import ./line_file
 import ./outcome { Outcome }
 import ./record { Gap, Record, Standing }
 import ./tempo { Tempo }
@@ -59,10 +60,19 @@ fn records_in(lines: [Text]) -> Records {
   records
 }
 
-// A file that doesn't exist yet has no records.
 pub fn load(book_path: Path) -> Records {
-  contents = io.read_text(path_beside(book_path)) catch io.Error { reason: :missing, .. } { "" }
-  records_in(book.lines_of(contents))
+  records_in(line_file.read_or_empty(path_beside(book_path)))
+}
+
+// Returns the position of the line that counts for a phrase, and its record, if it has one.
+fn look_up(lines: [Text], kana: Str) -> (Size?, Record?) {
+  at = lines.find_last_where(line => is_record_of(line, kana)) else return (none, none)
+  (at, record_in(lines[at]))
+}
+
+// Replaces the line at `at`, or adds one if that's none.
+fn put(edit lines: List<Text>, at: Size?, take line: Text) {
+  if at is some(existing) { lines[existing] = line } else { lines.push(line) }
 }
 
 // Returns the record that was there before.
@@ -73,15 +83,15 @@ fn apply(edit lines: List<Text>, kana: Str, outcomes: [Outcome]) -> Record? {
   claim before.size <= lines.size <= before.size + 1
   claim every at in 0..before.size { lines[at] == before[at] or is_record_of(before[at], kana) }
 
-  found = lines.find_last_where(line => is_record_of(line, kana))
-  current = if found is some(at) { record_in(lines[at]) } else { none }
-  line = line_for(kana, outcome.record_after(outcomes, current) else return current)
-  if found is some(at) { lines[at] = line } else { lines.push(line) }
-  current
+  (at, found) = look_up(lines, kana)
+  if outcome.record_after(outcomes, found) is some(record) {
+    put(edit lines, at, line_for(kana, record))
+  }
+
+  found
 }
 
-// Returns the record that the old kana part had.
-fn apply_correction(edit lines: List<Text>, correction: Correction) -> Record? {
+fn apply_correction(edit lines: List<Text>, correction: Correction) {
   // The only lines that can be lost are those that hold a record of either kana part.
   claim every line in old lines {
     lines.has(line)
@@ -90,57 +100,39 @@ fn apply_correction(edit lines: List<Text>, correction: Correction) -> Record? {
   }
 
   (from, to) = (correction.from.kana, correction.to.kana)
-  before = Pair { from: record_among(lines, from), to: record_among(lines, to) }
-  after = correction.applied_to(before)
-  if after.to != before.to and after.to is some(record) {
-    _ = apply(edit lines, to, [:judged(:record(record))])
+  (_, from_record) = look_up(lines, from)
+  (to_at, to_record) = look_up(lines, to)
+  after = correction.applied_to(Pair { from: from_record, to: to_record })
+  if after.to != to_record and after.to is some(record) {
+    put(edit lines, to_at, line_for(to, record))
   }
 
   // All of its lines go, or an earlier one would count.
   if after.from is none { lines.retain(line => not is_record_of(line, from)) }
-  before.from
-}
-
-fn record_among(lines: [Text], kana: Str) -> Record? {
-  record_in(try lines.last_where(line => is_record_of(line, kana)))
 }
 
 // All the records after a save, and the phrase's own as it was before.
 pub data Saved { records: Records, found: Record? }
 
 pub fn save(book_path: Path, kana: Str, outcomes: [Outcome]) -> Saved {
-  claim never uses files except [rewrite]
-  claim rewrite.calls.size <= 1
-  claim if succeeds { rewrite returned _ }
+  claim never uses files except [line_file.rewrite]
+  claim line_file.rewrite.calls.size <= 1
+  claim if succeeds { line_file.rewrite returned _ }
   claim before io.update(written, _, _, _) { written == path_beside(book_path) }
 
-  rewrite(book_path, (edit lines) => apply(edit lines, kana, outcomes))
+  path = path_beside(book_path)
+  (saved, found) = line_file.rewrite(path, (edit lines) => apply(edit lines, kana, outcomes))
+  Saved { records: records_in(saved), found }
 }
 
 // The record leaves one kana part and reaches the other in the same write.
-pub fn correct(book_path: Path, correction: Correction) -> Saved {
-  claim never uses files except [rewrite]
-  claim rewrite.calls.size <= 1
-  claim if succeeds { rewrite returned _ }
+pub fn correct(book_path: Path, correction: Correction) -> Records {
+  claim never uses files except [line_file.rewrite]
+  claim line_file.rewrite.calls.size <= 1
+  claim if succeeds { line_file.rewrite returned _ }
   claim before io.update(written, _, _, _) { written == path_beside(book_path) }
 
-  rewrite(book_path, (edit lines) => apply_correction(edit lines, correction))
-}
-
-// Makes the change to what the file holds now, so that another prompter's records are kept.
-fn rewrite(book_path: Path, change: pure fn(edit List<Text>) -> Record?) -> Saved {
-  // One update replaces the file whole, or leaves it as it was.
-  claim never uses files except [io.update]
-  claim io.update.calls.size <= 1
-  claim if succeeds { io.update returned _ }
-
   path = path_beside(book_path)
-  var lines = List<Text>(), found: Record? = none
-  io.update(path, wait: book.longest_wait, contents => {
-    lines = book.lines_of((contents else []).utf8() else fail io.error(path, :not_utf8))
-    found = change(edit lines)
-    lines.map(line => "{line}\n").join("").into_bytes()
-  })
-
-  Saved { records: records_in(lines), found }
+  (saved, _) = line_file.rewrite(path, (edit lines) => apply_correction(edit lines, correction))
+  records_in(saved)
 }

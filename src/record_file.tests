@@ -124,7 +124,7 @@ const moved_line = "はい1 = tempo 200, gap 1, due 2027-01-09\n"
 test "a correction moves the record that counts, and leaves no earlier one to take its place" {
   others = "はい = ???\nえ = tempo 60,  stumbled 1\n"
   io.save("book.progress", "はい = tempo 100, stumbled 1\n" + learned_line + others)
-  expect correct("book", respelling("はい", "はい1")).records == load("book")
+  expect correct("book", respelling("はい", "はい1")) == load("book")
   expect io.read_text("book.progress") == others + moved_line
 }
 
@@ -138,7 +138,7 @@ test "a correction to a kana part that has a record leaves both lines as they we
 test "a power cut leaves a corrected record under just one of its kana parts" {
   io.save("book.progress", learned_line)
   Disk.power_loss_after = each(0..10)
-  saved: Saved? = some(correct("book", respelling("はい", "はい1"))) catch _ { none }
+  saved: Records? = some(correct("book", respelling("はい", "はい1"))) catch _ { none }
   Disk.restart(each(0..10))
   contents = io.read_text("book.progress")
   expect contents == moved_line or (saved is none and contents == learned_line)
