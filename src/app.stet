@@ -215,7 +215,7 @@ fn App.move_record(edit self, path: Path, old_line: Str, new_line: Str) {
 }
 
 fn App.lines_with(self, kana: Str) -> Size {
-  @entries.count(entry => book.parts(entry.text).0 == kana)
+  @entries.count(entry => book.kana_part(entry.text) == kana)
 }
 
 pub fn App.return_to_list(edit self, path: Path) {

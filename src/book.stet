@@ -8,14 +8,17 @@ import ./phrase { Phrase }
 // A line is kept as it was written, even if it can't be read, so that it can be corrected.
 pub data Entry { line_index: Size, text: Text }
 
-// Returns the kana and the meaning of a line. Its equals sign may be the full-width one.
+// Returns the kana part and the meaning of a line. Its equals sign may be the full-width one.
 pub fn parts(line: Str) -> (Str, Str) {
   (kana, rest) = unicode.split_prefix_where(line, char => char is not '=' | '\u{ff1d}')
   meaning = rest.strip_prefix("=") else rest.trim_prefix("\u{ff1d}")
   (unicode.trim(kana), unicode.trim(meaning))
 }
 
-pub fn phrase_of(line: Str) -> Phrase { Phrase.read(parts(line).0) }
+// A phrase's record is kept under exactly this text.
+pub fn kana_part(line: Str) -> Str { parts(line).0 }
+
+pub fn phrase_of(line: Str) -> Phrase { Phrase.read(kana_part(line)) }
 
 pub fn is_refused(line: Str) -> Bool {
   _ = phrase_of(line) catch _ { return true }

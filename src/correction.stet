@@ -8,7 +8,7 @@ pub data Spelling { kana: Text, chunks: List<Text> }
 
 // A line that's refused isn't drawn, so it has no chunks.
 pub fn Spelling.of(line: Str) -> Spelling {
-  kana = book.parts(line).0
+  kana = book.kana_part(line)
   phrase = book.phrase_of(line) catch _ { return Spelling { kana, chunks: [] } }
   drawn = chunks.split(phrase.beats).map(chunk => {
     phrase.beats[chunk.start..chunk.end].map(beat => beat.mora.text()).join("")

@@ -26,7 +26,8 @@ fn line_for(kana: Str, record: Record) -> Text {
 
 // Returns none for a line that can't be understood.
 fn record_in(line: Str) -> Record? {
-  (first, rest) = book.parts(line).1.cut(',')
+  (_, fields) = book.parts(line)
+  (first, rest) = fields.cut(',')
   speed = try Tempo.of(try number_after("tempo ", first))
   Record { tempo: speed, standing: try standing_in((try rest).trim()) }
 }
@@ -47,14 +48,14 @@ fn standing_in(text: Str) -> Standing? {
 fn number_after(name: Str, field: Str) -> Int? { (try field.strip_prefix(name)).parse_digits(10) }
 
 fn is_record_of(line: Str, kana: Str) -> Bool {
-  book.parts(line).0 == kana and record_in(line) is not none
+  book.kana_part(line) == kana and record_in(line) is not none
 }
 
 // If a phrase has several lines, the last one counts.
 fn records_in(lines: [Text]) -> Records {
   var records = Records()
   for line in lines {
-    if record_in(line) is some(record) { records[book.parts(line).0] = record }
+    if record_in(line) is some(record) { records[book.kana_part(line)] = record }
   }
 
   records

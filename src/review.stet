@@ -17,7 +17,7 @@ fn phrases_where(
 ) -> List<Listed> {
   var found = List<Listed>(), seen = Set<Text>()
   for row, entry in entries {
-    kana = book.parts(entry.text).0
+    kana = book.kana_part(entry.text)
     record = progress.record_of(kana)
     if not is_wanted(record) or seen.has(kana) { continue }
     seen.add(kana)

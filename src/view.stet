@@ -105,7 +105,7 @@ fn phrase_row(state: App, line: Str) {
 
 fn status_and_tempo(state: App, line: Str) -> (Text, Text) {
   if book.is_refused(line) { return ("mistake", "") }
-  record = state.progress.record_of(book.parts(line).0) else return ("new", "")
+  record = state.progress.record_of(book.kana_part(line)) else return ("new", "")
   status: Text = match record.standing {
     :stumbled(_) => "stumbled"
     :scheduled(_, _) if record.is_due(state.today) => "due"
@@ -164,7 +164,7 @@ fn preview(line: Str, progress: Progress, height: ui.Length) {
       return ui.text(problem.explain(), style: warning)
     }
 
-    stumbles = record.stumbles_of(progress.record_of(book.parts(line).0))
+    stumbles = record.stumbles_of(progress.record_of(book.kana_part(line)))
     cue = Cue { pass: Span { start: 0, end: phrase.beats.size }, stumbles }
     ui.canvas((edit frame) => staff.draw(edit frame, phrase.beats, chunks.split(phrase.beats), cue))
   })
