@@ -68,19 +68,28 @@ pub fn App.selected_entry(self) -> Entry? { @entries.get(@selected) }
 pub fn App.start(edit self, path: Path, activity: Activity) {
   claim never uses files except [files.read]
 
-  if @catch_up_with_book(path) {
-    @notice = :book_changed
-    return
-  }
-
-  if @notice is some(:book_changed) { @notice = none }
+  if @look_at_book(path) { return }
   match activity {
-    :practice => @start_practice(path)
+    :practice => if @practice_of_selected(path) is some(chosen) { @screen = :practicing(chosen) }
     :review => @start_review(path)
     :editing => if @selected_entry() is some(entry) {
       @screen = :editing(Draft { text: entry.text, original: entry })
     }
   }
+}
+
+// Returns true if the book's phrases have changed. The list then shows them, and says so.
+pub fn App.look_at_book(edit self, path: Path) -> Bool {
+  claim never uses files except [files.read]
+
+  has_changed = @catch_up_with_book(path)
+  if has_changed {
+    @notice = :book_changed
+  } else if @notice is some(:book_changed) {
+    @notice = none
+  }
+
+  has_changed
 }
 
 // Returns true if the phrases have changed. If the book can't be read, they stay as they're listed.
@@ -100,17 +109,17 @@ fn App.catch_up_with_book(edit self, path: Path) -> Bool {
   true
 }
 
-// A line with a mistake stays in the list, where its preview says what's wrong.
-fn App.start_practice(edit self, path: Path) {
+// A line with a mistake has no practice. It stays in the list, where its preview says what's wrong.
+fn App.practice_of_selected(edit self, path: Path) -> Practice? {
   claim never uses files except [files.read]
 
-  entry = @selected_entry() else return
-  phrase = book.phrase_of(entry.text) catch _ { return }
+  entry = try @selected_entry()
+  phrase = book.phrase_of(entry.text) catch _ { return none }
   (kana, meaning) = book.parts(entry.text)
   @progress.reload(path)
   saver = @progress.saver_for(kana, local_date(@time_zone))
   speed = saver.before?.tempo else @new_phrase_tempo
-  @screen = :practicing(Practice.new(phrase, meaning, saver, speed, @review?.place()))
+  Practice.new(phrase, meaning, saver, speed, @review?.place())
 }
 
 // Does nothing if no phrase is being practiced.
@@ -128,26 +137,37 @@ pub fn App.end_practice(edit self, path: Path, exit: Exit) {
 
   // This comes first, since the save may find that the phrase isn't new.
   @save_practice(path)
-  :practicing(ended) = @screen else return
-  if ended.saver.before is none { @new_phrase_tempo = ended.drill.tempo }
-  if edit @review is some(current) { current.count(ended.drill.has_reached_end) }
-  @screen = :listing
-  if @review.take() is some(current) {
-    if exit is :to_next_phrase and current.done < current.rows.size {
-      return @go_on_with(path, current)
-    }
-
-    @return_to_list(path)
-    @notice = :reviewed(current.reached_end)
-    return
+  @carry_tempo_over()
+  @count_for_review()
+  match @review.take() {
+    some(current) => @move_on_in_review(path, exit, current)
+    none => @move_on_in_book(path, exit)
   }
+}
 
-  if exit is :to_next_phrase and @selected + 1 < @entries.size {
-    @selected += 1
-    @start_practice(path)
+fn App.carry_tempo_over(edit self) {
+  if @screen is :practicing(ended) and ended.saver.before is none {
+    @new_phrase_tempo = ended.drill.tempo
   }
+}
 
-  if @screen is :listing { @return_to_list(path) }
+fn App.count_for_review(edit self) {
+  if @screen is :practicing(ended) and edit @review is some(current) {
+    current.count(ended.drill.has_reached_end)
+  }
+}
+
+fn App.move_on_in_book(edit self, path: Path, exit: Exit) {
+  if exit is :to_list or @selected + 1 >= @entries.size { return @return_to_list(path) }
+  @selected += 1
+  next = @practice_of_selected(path) else return @return_to_list(path)
+  @screen = :practicing(next)
+}
+
+fn App.move_on_in_review(edit self, path: Path, exit: Exit, take current: Review) {
+  if exit is :to_next_phrase and current.has_more() { return @go_on_with(path, current) }
+  @return_to_list(path)
+  @notice = :reviewed(current.reached_end)
 }
 
 fn App.start_review(edit self, path: Path) {
@@ -165,7 +185,8 @@ fn App.start_review(edit self, path: Path) {
 fn App.go_on_with(edit self, path: Path, take current: Review) {
   @selected = current.rows[current.done]
   @review = current
-  @start_practice(path)
+  next = @practice_of_selected(path) else panic("a review has no line with a mistake")
+  @screen = :practicing(next)
 }
 
 // A draft with a mistake stays open, and its preview says what's wrong.

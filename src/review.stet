@@ -66,4 +66,6 @@ pub fn Review.count(edit self, has_reached_end: Bool) {
   if has_reached_end { @reached_end += 1 }
 }
 
+pub fn Review.has_more(self) -> Bool { @done < @rows.size }
+
 pub fn Review.place(self) -> Text { "{@done + 1} of {@rows.size}" }

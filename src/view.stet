@@ -66,7 +66,7 @@ fn phrase_list(edit state: App, path: Path) {
     if ui.is_pressed(:char('d'), help: "delete") { state.screen = :deleting(entry) }
   } else if ui.is_pressed(:enter) or ui.is_pressed(:char('e')) {
     // There's nothing to start, but the book may have phrases by now.
-    state.start(path, :practice)
+    _ = state.look_at_book(path)
   }
 
   if ui.is_pressed(:char('r'), help: "review") { state.start(path, :review) }
