@@ -35,7 +35,8 @@ pub data App {
   notice: Notice? = none,
   // The tempo carries over from one new phrase to the next.
   new_phrase_tempo: Tempo = tempo.starting_tempo,
-  save_failure: Text? = none,
+  // Why the open draft or deletion wasn't saved. `progress` has the failures of the records.
+  book_save_failure: Text? = none,
 }
 
 pub fn App.open(path: Path, take time_zone: Zone?) -> App {
@@ -206,17 +207,17 @@ pub fn App.save_draft(edit self, path: Path) {
   change: Change = if draft.original is some(entry) { :replace(entry, text) } else { :add(text) }
 
   // A signal mustn't stop this between saving the book and moving the record.
-  as_cleanup(() => @save(path, change))
+  as_cleanup(() => @save_book(path, change))
 }
 
 // If the save fails, the screen stays as it is, so that nothing has to be typed again.
-pub fn App.save(edit self, path: Path, change: Change) {
+pub fn App.save_book(edit self, path: Path, change: Change) {
   // Only an edit that's been saved in the book can change a record.
   claim never uses files except [files.read, book.save, Progress.correct]
   claim before Progress.correct(_, _, _) { change is :replace(_, _) and book.save returned _ }
 
   saved = book.save(path, change) catch e {
-    @save_failure = "Not saved: {e}"
+    @book_save_failure = "Not saved: {e}"
     return
   }
 
@@ -241,7 +242,7 @@ fn App.lines_with(self, kana: Str) -> Size {
 
 pub fn App.return_to_list(edit self, path: Path) {
   @screen = :listing
-  @save_failure = none
+  @book_save_failure = none
   @notice = none
   @refresh(path)
 }

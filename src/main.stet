@@ -17,8 +17,8 @@ import ./view
 // change.
 claim never uses files except [files.read, book.save, record_file.save, record_file.correct]
 
-// App.save moves a record only once the edit is in the book, and nothing else moves one.
-claim never uses record_file.correct except [App.save]
+// App.save_book moves a record only once the edit is in the book, and nothing else moves one.
+claim never uses record_file.correct except [App.save_book]
 
 // Prompts the rhythm and pitch of the Japanese phrases in FILE, for you to speak along.
 data Options { file: cli.File }

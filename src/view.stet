@@ -29,7 +29,7 @@ pub fn show(edit state: App, path: Path) {
       }
       :editing(draft) => {
         if editor(edit draft, state.progress) { state.save_draft(path) }
-        show_save_failure(state)
+        show_book_failure(state)
         if ui.is_pressed(:escape, help: "cancel") { state.return_to_list(path) }
       }
       :deleting(entry) => confirm_deletion(edit state, copy entry, path)
@@ -144,13 +144,13 @@ fn editor(edit draft: Draft, progress: Progress) -> Bool {
 fn confirm_deletion(edit state: App, entry: Entry, path: Path) {
   ui.panel("Delete this phrase?", padding: (1, 0), () => ui.label(entry.text))
   preview(entry.text, state.progress, :fill)
-  show_save_failure(state)
-  if ui.is_pressed(:char('y'), help: "delete") { state.save(path, :remove(entry)) }
+  show_book_failure(state)
+  if ui.is_pressed(:char('y'), help: "delete") { state.save_book(path, :remove(entry)) }
   if ui.is_pressed(:escape, help: "keep") { state.return_to_list(path) }
 }
 
-fn show_save_failure(state: App) {
-  if state.save_failure is some(message) { ui.text(message, style: warning) }
+fn show_book_failure(state: App) {
+  if state.book_save_failure is some(message) { ui.text(message, style: warning) }
 }
 
 fn show_record_failures(state: App) {
