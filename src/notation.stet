@@ -141,13 +141,13 @@ pub spec fn has_one_number_at_most(piece: [Char]) -> Bool {
   }
 }
 
+// The rules from here on are about the text before NFKC, which makes ①⓪ and 10 alike.
+
 pub spec fn is_circled(char: Char) -> Bool { char is '⓪' | '①'..='⑳' | '㉑'..='㉟' | '㊱'..='㊿' }
 
 pub spec fn is_numeral(char: Char) -> Bool {
   unicode.category(char) is :decimal_number | :other_number
 }
-
-// The rules from here on are about the text before NFKC, which makes ①⓪ and 10 alike.
 
 // A circled number is complete, so no numeral stands next to it.
 pub spec fn keeps_numbers_apart(raw: [Char]) -> Bool {

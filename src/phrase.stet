@@ -46,7 +46,9 @@ pub type Problem =
   | nothing_to_lengthen
   | stray_drop
   | two_drops
-  | two_numbers
+  // One word's alternative accents, copied together from the dictionary, as in ⓪① or 01.
+  | two_accents
+  // Two words that each have a number, as in おなか⓪いたい②.
   | missing_space
   | number_too_large
   | number_before_kana
@@ -66,7 +68,7 @@ pub fn Problem.explain(self) -> Text {
     :nothing_to_lengthen => "ー must come after the sound that it lengthens."
     :stray_drop => "A drop goes right after a word's last high beat."
     :two_drops => "A word drops only once. Keep its first drop, or put a space between two words."
-    :two_numbers => "A word takes one number. If your dictionary lists several, keep the first."
+    :two_accents => "A word takes one number. If your dictionary lists several, keep the first."
     :missing_space => "There are two numbers in one word, so put a space between the words."
     :number_too_large => "A drop's number can't be more than its word's beats."
     :number_before_kana =>
@@ -94,8 +96,9 @@ fn is_circled(char: Char) -> Bool { char is '⓪' | '①'..='⑳' | '㉑'..='㉟
 
 fn is_numeral(char: Char) -> Bool { unicode.category(char) is :decimal_number | :other_number }
 
-// Dictionaries list a word's two accents as ①⓪, which NFKC would turn into 10.
-fn runs_numbers_together(raw: [Char]) -> Bool {
+// Dictionaries list a word's two accents as ①⓪, which NFKC would turn into 10. If they're in plain
+// digits, as 01 is, `read_mark` finds them.
+fn has_two_circled_accents(raw: [Char]) -> Bool {
   claim result == not notation.keeps_numbers_apart(raw)
 
   for at in 1..raw.size {
@@ -124,15 +127,15 @@ fn becomes_kana(char: Char) -> Bool {
 }
 
 // In おなか⓪いたい②, the ② would be counted from the start of おなか.
-fn runs_entries_together(typed: [Char]) -> Bool {
+fn is_missing_a_space(typed: [Char]) -> Bool {
   claim result == not notation.has_one_entry_per_piece(typed)
 
   typed.split_where(char => ends_word(char)).any(word => {
-    word.split_where(char => char == '+').any(piece => has_two_numbers(piece))
+    word.split_where(char => char == '+').any(piece => has_two_entries(piece))
   })
 }
 
-fn has_two_numbers(piece: [Char]) -> Bool {
+fn has_two_entries(piece: [Char]) -> Bool {
   claim result == not notation.has_one_number_at_most(piece)
 
   first = piece.find_where(char => char.is_digit()) else return false
@@ -172,13 +175,13 @@ pub fn Phrase.read(text: Str) -> Phrase {
   spec is_valid = notation.has_valid_words(typed)
     and notation.keeps_numbers_apart(text.char_list())
     and not notation.has_spoken_number(text.char_list())
+    and notation.has_one_entry_per_piece(typed)
     and kana_in(typed).size > 0
-  spec is_spaced = notation.has_one_entry_per_piece(typed)
-  claim if succeeds { is_valid and is_spaced }
-  claim if fails problem { not (is_valid and is_spaced) or is_about_sound(problem) }
+  claim if succeeds { is_valid }
+  claim if fails problem { not is_valid or is_about_sound(problem) }
 
   raw = text.char_list()
-  if runs_numbers_together(raw) { fail Problem.two_numbers }
+  if has_two_circled_accents(raw) { fail Problem.two_accents }
   if has_number_before_kana(raw) { fail Problem.number_before_kana }
 
   // This turns half-width kana, full-width marks and combining voicing marks into the usual ones.
@@ -187,7 +190,7 @@ pub fn Phrase.read(text: Str) -> Phrase {
   if beats.is_empty() { fail Problem.no_kana }
 
   // This comes last, so that any other mistake keeps its own reason.
-  if runs_entries_together(normalized) { fail Problem.missing_space }
+  if is_missing_a_space(normalized) { fail Problem.missing_space }
   Phrase { beats }
 }
 
@@ -341,7 +344,7 @@ fn read_mark(piece: [Char], start: Size) -> (Mark, Size) {
   var end = first
   while end < piece.size and piece[end].is_digit() { end += 1 }
   if end == first or (is_bracketed and piece.get(end) != some(']')) { fail Problem.not_kana(char) }
-  if end - first > 1 and piece[first] == '0' { fail Problem.two_numbers }
+  if end - first > 1 and piece[first] == '0' { fail Problem.two_accents }
   (:numbered(read_number(piece[first..end])), if is_bracketed { end + 1 } else { end })
 }
 

@@ -118,7 +118,7 @@ test "a plain number is read like a bracketed one, unless its word goes straight
 }
 
 test "a dictionary's two accents aren't read as one number" {
-  expect Phrase.read(each("でんしゃ⓪①", "インフルエンザワクチン①⓪")) fails :two_numbers
+  expect Phrase.read(each("でんしゃ⓪①", "インフルエンザワクチン①⓪")) fails :two_accents
 }
 
 test "two accents in plain digits aren't read as one number either" {
@@ -143,7 +143,7 @@ test "two entries that have another mistake are refused for that one" {
   expect Phrase.read("ねつ②いたい②") fails :two_drops
   expect Phrase.read("おなか0いたい2") fails :number_before_kana
   expect Phrase.read("おなか⓪いたい⑦") fails :number_too_large
-  expect Phrase.read("おなか⓪いたい②⓪") fails :two_numbers
+  expect Phrase.read("おなか⓪いたい②⓪") fails :two_accents
   expect Phrase.read("おなか⓪いたい② 熱") fails :not_kana('熱')
   expect Phrase.read("おなか⓪いたい②+ねぇ") fails :unknown_sound(_)
 }
@@ -161,7 +161,7 @@ test "a circled number is read by itself, and is never a digit of another" {
     expect drop_of_long_word("{char}") == number and drop_of_long_word("[{char}]") == number
     for other in "⓪①⑩㊿01０２²⒈".chars {
       for mark in ["{char}{other}", "{other}{char}", "[{char}{other}]"] {
-        expect drop_of_long_word(mark) fails :two_numbers
+        expect drop_of_long_word(mark) fails :two_accents
       }
     }
   }
@@ -180,8 +180,8 @@ test "digits are one number only if that's how the number is written" {
       if digits == "{number}" {
         expect drop_of_long_word(mark) == number
       } else {
-        expect drop_of_long_word(mark) fails :two_numbers
-        expect Phrase.read("あ{mark}") fails :two_numbers
+        expect drop_of_long_word(mark) fails :two_accents
+        expect Phrase.read("あ{mark}") fails :two_accents
       }
     }
   }
