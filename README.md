@@ -1,55 +1,80 @@
 # Japanese Rhythm Prompter
 
-A reading guide for the terminal. It divides a Japanese phrase into equal beats, and moves a marker
-along its high and low pitch for you to speak along.
+This program helps you to say Japanese phrases with the right rhythm and pitch. You type a phrase in
+kana, and mark where your dictionary says that its pitch drops. The prompter divides the phrase into
+equal beats, and moves a marker along its high and low pitch for you to speak along. It remembers
+where you stumbled, and which phrases are due for more practice.
 
-    high ··○──╮··············╭ ● ─╮··············
-              │              │    │
-    low  ·····╰─○────○····○──╯····╰─○────○────○··
-          きょ  う   は   い   た   い   で   す
-          kyo   u    wa   i    ta   i    de   su
-          └────────────┘ └──────────────────────┘
-
-## Running it
-You need a terminal that can show kana. Build the program, and give it a file for your phrases:
+## Your first phrase
+You need Stet, and a terminal that can show kana. From this folder, build the program and start it
+with the name of a file for your phrases. That file is your *book*, and it's made when you add your
+first phrase.
 
     stet build -o tmp/prompter
-    cp examples/ward.txt tmp/phrases.txt
     tmp/prompter tmp/phrases.txt
 
-A file that doesn't exist is made when you add your first phrase. In the list, Enter practices a
-phrase, `r` reviews what's due, `a` adds a phrase, `e` edits, `d` deletes and `q` quits. You can also
-edit the file yourself. It has one phrase on each line, and lines that begin with `#` are comments.
+Press `a`, type or paste this line, and press Enter to save it:
 
-Enter, `r` and `e` look at the file first. If its phrases have changed, the list shows them afresh and
-says so, and nothing starts until you press again. If it's missing or can't be read, they go on with
-the phrases that are listed. So does a practice, review or draft that's already open, and so does
-Enter for the next phrase. If another prompter corrects a line meanwhile, your practice of it is
-saved under the old kana part, where a stumble isn't due.
+    おなか+が いた\い+です+か = Does your stomach hurt?
+
+The space separates two words, each `+` joins a particle or an ending to its word, and the `\` marks
+the drop in pitch after た. The meaning comes after the `=`.
+
+Press Enter again to practice it. After a count of three, the marker `●` begins to move:
+
+    Say the last 1 of 2 chunks (1/2)
+
+    high ·····╭─○────○────○·······╭ ● ─╮···················
+              │                   │    │
+    low  ··○──╯················○──╯····╰─○────○────○────○··
+           お   な   か   が   い   た   い   で   す   か
+           o    na   ka   ga   i    ta   i    de   su   ka
+          └─────────────────┘ └───────────────────────────┘
+
+Each circle is a beat. Each bracket is a *chunk*, which is one or more whole words that you say in
+one go. Say いたいですか twice with the marker, and then the whole phrase twice. If you trip, you can
+press Space to go over that chunk slowly.
+
+When the screen says "That's the whole phrase", press Esc to go back to the list. If you didn't
+stumble, the phrase's row now says `in 1 day`, which is when it's next due. Press `q` to quit.
+
+To try ten phrases for a hospital ward, start the prompter on a copy of the sample book:
+
+    cp examples/ward.txt tmp/ward.txt
+    tmp/prompter tmp/ward.txt
+
+## The list
+The list shows the phrases in your book. Up and Down select one, Enter practices it, `e` edits it and
+`d` deletes it. Press `a` to add a phrase, `r` to review what's due, and `q` to quit.
+
+You can also edit the book yourself. It has one phrase on each line, and lines that begin with `#`
+are comments.
 
 ## Writing a phrase
-| Write | To |
+| Write | What it does |
 |-|-|
-| `おなかが いたい` | Separate words with spaces. A word with no mark is flat. |
-| `いた\い` or `いたꜜい` | Mark the drop, after the last high beat. |
-| `いたい2`, `いたい[2]` or `いたい②` | Or give the dictionary's number. If it lists several, give just one. |
-| `ねつ\+は` | Join a particle to its word, so that は is read as wa, and へ as e. |
-| `は\い = Yes` | Add the meaning. |
+| `おなかが いたい` | A space separates words. A word with no mark is flat, which means that it has no drop. |
+| `いた\い` or `いたꜜい` | The mark shows the drop, and goes after the last high beat. |
+| `いたい2`, `いたい[2]` or `いたい②` | The dictionary's number can show the drop instead. If it lists several, give just one. |
+| `ねつ\+は` | A + joins a particle to its word, so that は is read as wa, and へ as e. |
+| `は\い = Yes` | The meaning follows an equals sign. |
 
-Spell out any number that you say: `さんかい`, and not `3かい`. A plain number, in ordinary or
+What comes before the `=`, with its marks and numbers, is the line's *kana part*. A *piece* is a
+whole word that has no +, or one of the parts that the + signs divide a word into.
+
+Spell out any number that you say: write `さんかい`, and not `3かい`. A plain number, in ordinary or
 full-width digits, is refused if kana comes right after it. If it marks a drop, put a + after it, or
 put it in brackets or a circle. Numbers in the meaning don't matter.
 
 That check has a limit. A number that's followed by a +, a space, punctuation or the phrase's end is
 always taken for a drop, so in `いちにち3 かい`, the 3 still marks one.
 
-Put a space between two entries from your dictionary. A piece (see below) that has two numbers, such
-as `おなか⓪いたい②`, is refused. A missing space isn't otherwise noticed: `おなかいたい②` is read as
-one word, and falls after な.
+Put a space between two entries from your dictionary. A piece that has two numbers, such as
+`おなか⓪いたい②`, is refused. A missing space isn't otherwise noticed: `おなかいたい②` is read as one
+word, and falls after な.
 
 ### When は is wa
-A *piece* is a whole word that has no +, or what the + signs divide a word into. When a piece is
-exactly one of these, its last beat is `wa`:
+When a piece is exactly one of these, its last beat is `wa`:
 
 こんにちは, こんばんは, それでは, じつは, または, では, には, とは, のは, からは, までは, よりは
 
@@ -60,40 +85,51 @@ Any other particle は or へ needs a + of its own, since the prompter doesn't g
 `ne tsu wa`, but `ねつ[2]は` is `ne tsu ha`, and `ここには` is `ko ko ni ha`.
 
 ## Practicing
-Each pass is counted in. You say the last chunk twice, then the last two chunks twice, and so on up
-to the whole phrase. If you mark a stumble, that chunk loops three times at 60% speed, and is said
-once with its neighbors at 80%. Then the building goes on.
+A phrase is built up from its end. You say the last chunk twice, then the last two chunks twice, and
+so on up to the whole phrase. Each of those lengths is a *stage*. Each run of the marker is a
+*pass*, and it begins with a *count-in* of three beats. The *tempo* is the number of beats in a
+minute.
+
+If you trip, press Space to mark a *stumble*. That chunk *loops* three times at 60% speed. It then
+*rejoins* its neighbors, in one pass at 80%, and the building goes on.
 
 | Key | What it does |
 |-|-|
-| Space | Marks a stumble on the chunk under the marker. If you've paused, it also ends the pause and starts the slow loop |
-| Left, Right | Adds or removes a chunk. During a loop, moves the loop to the next chunk that way. While a chunk rejoins, does nothing |
-| Up, Down | Changes the tempo |
-| Enter | Pauses or goes on. After the last pass, moves to the next phrase |
-| Esc | Goes back to the list |
+| Space | It marks a stumble on the chunk under the marker. If you've paused, it also ends the pause and starts the slow loop. |
+| Left, Right | They add or remove a chunk. During a loop, they move the loop to the next chunk that way. While a chunk rejoins, they do nothing. |
+| Up, Down | They change the tempo. |
+| Enter | It pauses or goes on. After the last pass, it moves to the next phrase. |
+| Esc | It goes back to the list. |
 
-During a count-in, Space acts as if you'd pressed it on the last beat that the marker was on, so it
-undoes any adding or removing of chunks since. Before anything has been said, it's for the chunk that
-the count-in is on. In the count-in of a loop or a rejoining pass, it's for the chunk that's looping
-or was just said.
+You can press Space a little late. During a count-in, it acts as if you'd pressed it on the last beat
+that the marker was on, so it undoes any adding or removing of chunks since. Before anything has been
+said, it's for the chunk that the count-in is on. In the count-in of a loop or a rejoining pass, it's
+for the chunk that's looping or was just said.
 
 ## Records
-A phrase's *record* says how it has gone. It belongs to the exact kana part of the line, so you can
-move the line, change its meaning, or delete it and add it again. A phrase with no record is *new*.
+A phrase's *record* says how it has gone. It has a tempo, a due date and a *gap*, which is the number
+of days from one practice to the next. It belongs to the exact kana part of the line, so you can move
+the line, change its meaning, or delete it and add it again. A phrase with no record is *new*.
 
 A phrase starts at its record's tempo. A new one starts where you left this run's last new one, or
-at 160. A practice is saved when it reaches its end, and when you leave it, even by Ctrl-C.
+at 160. A practice is saved when it reaches its end, and when you leave it, even by Ctrl-C. It's
+*clean* if it reached its end with no stumble.
 
 | The practice | What's saved, besides its tempo |
 |-|-|
-| You marked a stumble, even after the end | The phrase is *stumbled*, and is due on any date. The chunk has a `!` in its bracket until a clean practice |
-| It reached its end with none, so it's *clean*, and the phrase was new or stumbled | It's due tomorrow, with a gap of 1 day |
-| It's clean, and the phrase was due | The gap doubles, up to 32 days, and it's due that many days from today |
-| It's unfinished, or clean but not yet due | Nothing. A new phrase stays new |
+| You marked a stumble, even after the end. | The phrase is *stumbled*, and is due on any date. The chunk has a `!` in its bracket until a clean practice. |
+| It's clean, and the phrase was new or stumbled. | It's due tomorrow, with a gap of 1 day. |
+| It's clean, and the phrase was due. | The gap doubles, up to 32 days, and it's due that many days from today. |
+| It's unfinished, or clean but not yet due. | Nothing else is saved. A new phrase stays new. |
 
 A clean practice of a new or due phrase also raises its tempo by 40, but never past 400, and not if
 it was stumbled. Each row of the list shows `new`, `stumbled`, `due`, `in N days` or `mistake`, and
 its record's tempo.
+
+### The review
+`r` goes through the stumbled phrases, then the other due ones from the earliest date, and then five
+new ones at most. A phrase that's neither new nor stumbled is just said whole twice. After the last
+pass, Enter goes to the review's next phrase. Esc ends the review.
 
 ### Correcting a phrase
 When you edit a line with `e` and save it with a different kana part, its record moves to the new
@@ -104,6 +140,8 @@ Adding and deleting move no record. Nor does changing the book with another edit
 prompter can't tell a correction from a different phrase. The changed line is then new, and the
 record stays with the old kana part.
 
+## Rare cases
+### Correcting a phrase when another line or record is in the way
 - If another line has the new kana part, with a record, your line shares that record, unchanged. Your
   old one stays with the old kana part, stumble and all, as it does after a delete.
 - If the new kana part has a record but no line, your line takes that one, and the old kana part
@@ -111,17 +149,14 @@ record stays with the old kana part.
   becomes stumbled.
 - If another line still has the old kana part, it keeps its record. Your line gets a copy, unless
   the new kana part already has one.
-- If the records can't be read or saved, the edit is still saved in your book, and the list says
-  what's wrong. The record stays with the old kana part, as it does if the power fails between the
-  two saves. To move it later, change the line back with `e` before you practice it, and correct it
-  again.
 
-### The review
-`r` goes through the stumbled phrases, then the other due ones from the earliest date, and then five
-new ones at most. A phrase that's neither new nor stumbled is just said whole twice. After the last
-pass, Enter goes to the review's next phrase. Esc ends the review.
+### Changing the book while the prompter is open
+In the list, Enter, `r` and `e` look at the book first. If its phrases have changed, the list shows
+them afresh and says so, and nothing starts until you press again. If it's missing or can't be read,
+they go on with the phrases that are listed. So does a practice, review or edit that's already open,
+and so does Enter for the next phrase.
 
-### The file of records
+### Editing the file of records
 The records of `phrases.txt` are in `phrases.txt.progress`, which is UTF-8 text with a line for each:
 
     は\い = tempo 200, gap 1, due 2027-01-09
@@ -132,14 +167,24 @@ The tempo is from 60 to 480, and the gap from 1 to 32. After `stumbled` come the
 phrase has several lines, the last one counts. Any other line is kept and ignored. As in the book,
 saving writes LF endings.
 
-If the file can't be read or saved, the screen says so, and you can still practice. A practice that
-began while it couldn't be read is judged against the record that's there when it's first saved, and
-leaves that record's tempo alone. If there's none, the phrase is new.
+### When the records can't be read or saved
+The screen says so, and you can still practice. A practice that began while they couldn't be read is
+judged against the record that's there when it's first saved, and leaves that record's tempo alone.
+If there's none, the phrase is new.
 
-Two prompters keep each other's records, and for the same phrase the later save wins.
+A correction is still saved in your book, and the list says what's wrong. The record stays with the
+old kana part, as it does if the power fails between saving the book and saving the records. To move
+it later, change the line back with `e` before you practice it, and correct it again.
+
+### Two prompters at once
+Two prompters keep each other's records, and for the same phrase the later save wins. If another
+prompter corrects a line while you're practicing it, or before your review or Enter moves on to it,
+your practice is saved under the old kana part, where a stumble isn't due.
 
 ## What's proved
-**Reading a phrase.** These start from the kana part of a line, once half-width kana, full-width
+Stet's compiler proves the following for every input, when you run `stet prove`.
+
+**Reading a phrase.** These proofs start from the kana part of a line, once half-width kana, full-width
 marks and circled numbers have been turned into the usual ones (Unicode's NFKC). Whether a number is
 plain or circled is judged before that.
 - The beats have just the kana that you typed, in order. A small ya, yu or yo shares the beat before
@@ -171,8 +216,8 @@ plain or circled is judged before that.
   Anything that changes the pass or its speed counts it in again.
 
 **The book.**
-- Adding, editing or deleting a line leaves the book's other lines as they were. Saving a draft can
-  replace only a line with exactly the text that the draft was opened on.
+- Adding, editing or deleting a line leaves the book's other lines as they were. Saving an edit can
+  replace only a line with exactly the text that the edit began with.
 - Nothing but a save writes to a file, and a save is one update of the whole book, or of the whole
   file of records.
 
@@ -190,33 +235,38 @@ that they're given the right record, date, tempo and stumbles, and that the resu
 - Starting, saving or leaving a practice writes to no file but the records.
 
 **Corrections.**
-- The records of the old and new kana parts, and their `!` marks, are worked out by the rules under
-  Correcting a phrase. So your tempo, gap and due date carry over only if the new kana part has no
-  record yet.
+- The records of the old and new kana parts, and their `!` marks, are worked out by the rules for
+  correcting a phrase, including the rare cases. So your tempo, gap and due date carry over only if
+  the new kana part has no record yet.
 - A record that another line has is never changed or taken away.
 - Moving a record loses no line of the file, except for lines that are read as the record of one of
   those two kana parts.
 - A record is moved in the file only after an edited line has been saved in the book.
 
 ## What's only tested
-- Cutting a line at its `=`, telling phrases from comments, and listing a refused line with its
-  reason.
-- The Latin letters, including when は is `wa`, and what a small tsu holds.
-- The drawing. Generated phrases are drawn at many widths, and their kana, words and drops are read
-  back from the screen.
-- Which key does what, such as that only `y` deletes, pausing, and the timer that plays the beats.
-- Turning either file into lines and back, and what a power cut, a full disk or saves at the same
-  time do to it.
-- The name of the file of records, and writing and reading its lines.
-- Finding a phrase's record, its starting tempo and today's date. When a practice is saved, what a
-  second save of it changes, noticing that the records can't be read, and keeping a stumble whose
-  save failed. Generated days of practice are compared with a plain model.
-- That a correction does move its record, so that the phrase isn't new. That takes in finding both
-  records, their chunks' kana and whether another line has either kana part, writing the result,
-  and what a failed save or a signal does. Generated corrections are compared with the same model.
-- Noticing that the book has changed.
-- The list's statuses and counts, which phrases a review takes and in what order, and when it ends.
+These parts have tests and no proofs. `stet test --scripts` runs them.
 
-It's checked at run time that a phrase has a first beat, and that this begins a word. Indexes and
-arithmetic are checked then too, where the compiler can't show that they're safe. Nothing proves
-that the program never panics or hangs.
+- Tests check that a line is cut at its `=`, that phrases are told from comments, and that a refused
+  line is listed with its reason.
+- The Latin letters are only tested, including when は is `wa`, and what a small tsu holds.
+- The drawing is only tested. Generated phrases are drawn at many widths, and their kana, words and
+  drops are read back from the screen.
+- Tests check which key does what, such as that only `y` deletes. They also cover pausing, and the
+  timer that plays the beats.
+- Tests turn both files into lines and back, and check what a power cut, a full disk or saves at the
+  same time do to them.
+- The name of the file of records is only tested, and so are writing and reading its lines.
+- Tests check that a practice gets the right record, starting tempo and date. They also cover when
+  it's saved, what a second save of it changes, noticing that the records can't be read, and keeping
+  a stumble whose save failed. Generated days of practice are compared with a plain model.
+- It's only tested that a correction does move its record, so that the phrase isn't new. That takes
+  in finding both records, their chunks' kana and whether another line has either kana part, writing
+  the result, and what a failed save or a signal does. Generated corrections are compared with the
+  same model.
+- It's only tested that the list notices when the book has changed.
+- Tests check the list's statuses and counts, which phrases a review takes and in what order, and
+  when it ends.
+
+It's checked at run time that a phrase has a first beat, that this begins a word, and that a review
+reaches no line with a mistake. Indexes and arithmetic are checked then too, where the compiler can't
+show that they're safe. Nothing proves that the program never panics or hangs.
