@@ -97,7 +97,7 @@ If you trip, press Space to mark a *stumble*. That chunk *loops* three times at 
 |-|-|
 | Space | It marks a stumble on the chunk under the marker. If you've paused, it also ends the pause and starts the slow loop. |
 | Left, Right | They add or remove a chunk. During a loop, they move the loop to the next chunk that way. While a chunk rejoins, they do nothing. |
-| Up, Down | They change the tempo. |
+| Up, Down | They change the tempo, which goes from 60 to 480. |
 | Enter | It pauses or goes on. After the last pass, it moves to the next phrase. |
 | Esc | It goes back to the list. |
 
